@@ -1,0 +1,15 @@
+# Notes
+
+## Open questions
+- **Is a joint unreachable as soon as one frame is lost?** A cable that snaps under a frame loses that frame, and the spec wants commands to go on after a break. So a joint counts as unreachable at once if the frames from both ends came back without it, and otherwise when it has missed two cycles in a row.
+- **What if joints are cut off just before the instant of a released movement?** No protocol can make both sides of a cut agree. The cut-off joints may start while the others hold, until their watchdogs stop them, three periods after the last frame that they heard.
+- **Should a whole ring be driven from one end only?** Here both ends send in every cycle, so that a break costs no time and every cycle measures the delays anew.
+
+## Rules that must always hold
+1. The arm is never told to move until every joint has confirmed the same command number.
+2. No joint applies a command twice, whichever directions its frames come from.
+3. If any joint is unreachable, every joint that can be reached is told to hold, until the operator resumes.
+4. All joints start a movement at the same instant, to within the clock tolerance.
+5. One broken cable is located, and doesn't stop the arm.
+6. A cycle sends one frame in each direction, and allocates nothing.
+7. A damaged frame never moves a joint, and never crashes a joint or the driver.
