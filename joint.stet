@@ -1,0 +1,128 @@
+// A joint controller's side of the protocol. It uses no clock or device of its own: the firmware
+// hands it each frame, calls `poll` at its `wake_time`, and drives the motor to its `goal`.
+
+pub module
+
+import ./frame { End, Order, Phase, Position, Report, StartTime, Steering, Time }
+
+must not panic
+
+pub data Command { number: u64, target: Position }
+
+pub type Joint {
+  pub readonly phase: Phase = :tripped,
+  pub readonly goal: Position? = none,  // Where to drive to. With none, hold still.
+  pub readonly applied: u64 = 0,        // The number of the last command that was applied.
+  pub readonly accepted: Command = Command { number: 0, target: 0 },
+  start: StartTime = 0,
+  steering: Steering = Steering {},
+  silence_limit: Int = 0,  // When the watchdog trips, on the joint's counter.
+}
+  claim @applied <= @accepted.number
+  claim if @phase is :staged | :released { @applied < @accepted.number }
+  claim if @phase is :tripped | :holding { @goal is none }
+
+// A joint that has just been switched on. It holds still until a driver has taken charge of it.
+pub fn Joint.new() -> Joint { Joint {} }
+
+// Handles a frame that arrived on the given side, when the joint's counter read `now`. Returns
+// false if the frame is damaged, and must be dropped. Otherwise send it on from the other side. If
+// the cable there is broken, pass it here again as if it had come back by that cable.
+pub fn Joint.pass(edit self, edit bytes: [u8], side: End, now: Time, position: Position) -> Bool {
+  claim never allocates
+  claim @applied == old @applied
+  claim if frame.read_header(old bytes) is none { not result and identical(self, old self) }
+
+  header = frame.read_header(bytes) else return false
+  slots = frame.slot_count(bytes)
+  hops = Int(frame.hops(bytes))
+
+  if side != header.origin {
+    // The frame is on its way back, so this joint has already obeyed it.
+    hop = hops - 1 - frame.returns(bytes)
+    if 0 <= hop < slots {
+      frame.write_return_stamp(edit bytes, frame.slot_at(header.origin, hop, slots), now)
+    }
+
+    frame.count_return(edit bytes)
+  } else if hops >= slots {
+    // The driver is counting its joints, or doesn't know about this one.
+    @stop(:tripped)
+    frame.count_hop(edit bytes)
+  } else {
+    slot = frame.slot_at(header.origin, hops, slots)
+    setpoint = frame.read_setpoint(bytes, slot) else return false
+
+    // A frame that comes too late mustn't hide the silence before it.
+    if now >= @silence_limit { @stop(:tripped) }
+    @silence_limit = now + header.watchdog
+    @steering = setpoint.steering
+    @obey(header.order, setpoint.target, now)
+
+    report = Report { phase: @phase, command: @accepted.number, position, stamp: now }
+    frame.write_report(edit bytes, slot, report)
+    frame.count_hop(edit bytes)
+  }
+
+  frame.seal(edit bytes)
+  true
+}
+
+// An order that's repeated, from either direction, changes nothing. A hold keeps the accepted
+// number, so a command that it canceled can never be staged or released again.
+fn Joint.obey(edit self, order: Order, target: Position, now: Time) {
+  match order {
+    :hold => @stop(:holding)
+    :carry_on => {}
+    :stage(number) => if @phase is not :tripped and number > @accepted.number {
+      @accepted = Command { number, target }
+      @phase = :staged
+    }
+    :release(number, start) => if @phase is :staged and number == @accepted.number {
+      @start = start
+      if now < @local_start() { @phase = :released } else { @stop(:tripped) }
+    }
+  }
+}
+
+fn Joint.stop(edit self, phase: Phase) {
+  require phase is :tripped | :holding
+
+  @goal = none
+  @phase = phase
+}
+
+// The instant of the released movement, on the joint's counter.
+fn Joint.local_start(self) -> Int { @start + @steering.offset_at(@start) }
+
+// When `poll` next has something to do, on the joint's counter. Each `pass` and `poll` changes it.
+pub fn Joint.wake_time(self) -> Int? {
+  match @phase {
+    :tripped => none
+    :released => min(@local_start(), @silence_limit)
+    :holding | :staged | :started => @silence_limit
+  }
+}
+
+// Runs the watchdog, and applies the released command if its instant has come. Returns the command
+// that it applied.
+pub fn Joint.poll(edit self, now: Time) -> Command? {
+  claim never allocates
+  claim if result is some(command) {
+    old @phase is :released
+      and command == old @accepted
+      and @goal == command.target
+      and old @applied < command.number
+      and @applied == command.number
+  } else {
+    @applied == old @applied and (@goal == old @goal or @goal is none)
+  }
+
+  if now >= @silence_limit { @stop(:tripped) }
+  if @phase is not :released or now < @local_start() { return none }
+
+  @phase = :started
+  @applied = @accepted.number
+  @goal = @accepted.target
+  @accepted
+}

@@ -1,0 +1,108 @@
+import ./frame { Header, Setpoint }
+
+// A frame for a ring of one joint, whose counter is 50 ahead of the driver's clock.
+fn frame_for(order: Order, origin: End = :a, target: Position = 70) -> List<u8> {
+  var bytes = List.filled(frame.size_for(1), u8(0))
+  frame.write_header(edit bytes, Header { order, origin, time: 0, watchdog: 1000 })
+  frame.write_setpoint(edit bytes, 0, Setpoint { target, steering: Steering { offset: 50 } })
+  frame.seal(edit bytes)
+  bytes
+}
+
+fn Joint.hear(edit self, order: Order, now: Time, origin: End = :a, target: Position = 70) {
+  var bytes = frame_for(order, origin, target)
+  expect @pass(edit bytes, origin, now, 0)
+}
+
+// Command 1 is due when this joint's counter reads 550, and its watchdog at 1020.
+fn released_joint() -> Joint {
+  var joint = Joint.new()
+  joint.hear(:hold, 0)
+  joint.hear(:stage(1), 10)
+  joint.hear(:release(1, 500), 20)
+  joint
+}
+
+test "a joint swaps its setpoint for a report, and stamps the frame again on its way back" {
+  var joint = Joint.new(), bytes = frame_for(:hold)
+  expect joint.pass(edit bytes, :a, 100, -4) and joint.pass(edit bytes, :b, 130, -5)
+  expect frame.read_header(bytes) is not none
+  expect frame.hops(bytes) == 1 and frame.returns(bytes) == 1
+  expect frame.read_report(bytes, 0)
+    == Report { phase: :holding, command: 0, position: -4, stamp: 100 }
+  expect frame.time_beyond(bytes, 0) == 30
+}
+
+test "a command is applied at its instant, on the steered clock" {
+  var joint = released_joint()
+  expect joint.wake_time() == 550
+  expect joint.poll(549) is none and joint.goal is none
+  expect joint.poll(550) == Command { number: 1, target: 70 }
+  expect joint.goal == 70
+}
+
+test "a command that arrives from both directions is applied once" {
+  var joint = released_joint()
+  joint.hear(:release(1, 500), 30, :b)
+  expect joint.poll(550) is not none
+  joint.hear(:stage(1), 560, :b, target: 99)
+  joint.hear(:release(1, 600), 570, :b)
+  expect joint.poll(700) is none and joint.goal == 70
+}
+
+test "a joint applies only the command that it staged" {
+  var joint = Joint.new()
+  joint.hear(:hold, 0)
+  joint.hear(:release(0, 500), 5)
+  joint.hear(:stage(2), 10)
+  joint.hear(:release(each(u64(1), 3), 500), 20)
+  expect joint.poll(600) is none and joint.phase is :staged
+}
+
+test "a hold cancels a released command for good" {
+  var joint = released_joint()
+  joint.hear(:hold, 30)
+  joint.hear(:stage(1), 40)
+  joint.hear(:release(1, 500), 50)
+  expect joint.poll(600) is none and joint.phase is :holding
+}
+
+test "a hold or a silence stops a movement" {
+  var joint = released_joint()
+  expect joint.poll(550) is not none and joint.wake_time() == 1020
+  expect joint.poll(1019) is none and joint.goal == 70
+  if each(true, false) { joint.hear(:hold, 1019) } else { _ = joint.poll(1020) }
+  expect joint.goal is none
+}
+
+test "after a silence, a joint takes no command until it's told to hold" {
+  var joint = released_joint()
+  joint.hear(:stage(2), 1020)
+  expect joint.phase is :tripped and joint.accepted.number == 1
+  joint.hear(:hold, 1030)
+  joint.hear(:stage(2), 1040)
+  expect joint.phase is :staged
+}
+
+test "a release that arrives after its instant trips the joint" {
+  var joint = Joint.new()
+  joint.hear(:hold, 0)
+  joint.hear(:stage(1), 10)
+  joint.hear(:release(1, 500), 550)
+  expect joint.poll(551) is none and joint.phase is :tripped
+}
+
+test "a joint that has no slot counts itself, and stops" {
+  var joint = released_joint(), bytes = frame_for(:carry_on)
+  frame.count_hop(edit bytes)
+  frame.seal(edit bytes)
+  expect joint.pass(edit bytes, :a, 30, 0)
+  expect frame.hops(bytes) == 2 and joint.phase is :tripped
+}
+
+test "a damaged frame is dropped, and doesn't feed the watchdog" {
+  var joint = released_joint(), bytes = frame_for(:hold)
+  bytes[40] ^= 1
+  expect not joint.pass(edit bytes, :a, 30, 0)
+  expect joint == released_joint()
+}
