@@ -1,0 +1,67 @@
+import ./frame { Header, Order, Setpoint, Steering }
+
+fn small_ring() -> Ring {
+  Ring.new([Crystal { start: 5000 }, Crystal { drift_ppb: 100_000_000 }], [100, 200, 400])
+}
+
+// Sends both joints the same order, and returns how the trip ended and the frame.
+fn Ring.send(edit self, origin: End, order: Order = :hold) -> (Bus.exchange, List<u8>) {
+  var bytes = List.filled(frame.size_for(2), u8(0))
+  frame.write_header(edit bytes, Header { order, origin, time: @time, watchdog: 100_000 })
+  for slot in 0..2 {
+    frame.write_setpoint(edit bytes, slot, Setpoint { target: 30, steering: Steering {} })
+  }
+
+  frame.seal(edit bytes)
+  outcome = with Bus = edit self { Bus.exchange(origin, edit bytes) }
+  (outcome, bytes)
+}
+
+fn stamps(bytes: [u8]) -> List<Time?> {
+  [frame.read_report(bytes, 0)?.stamp, frame.read_report(bytes, 1)?.stamp]
+}
+
+test "a frame passes through every joint, from either end" {
+  var ring = small_ring()
+  (from_a, first) = ring.send(:a)
+  expect from_a == :back(Trip { sent: 0, received: 700 }) and stamps(first) == [5100, 330]
+  (from_b, second) = ring.send(:b)
+  expect from_b == :back(Trip { sent: 700, received: 1400 }) and stamps(second) == [6300, 1210]
+}
+
+test "a break turns a frame back" {
+  var ring = small_ring()
+  ring.break_link(2)
+  (outcome, bytes) = ring.send(:a)
+  expect outcome == :back(Trip { sent: 0, received: 600 })
+  expect frame.hops(bytes) == 2 and frame.returns(bytes) == 2
+  expect frame.time_beyond(bytes, 0) == 400 and frame.time_beyond(bytes, 1) == 0
+  expect ring.send(:b).0 is :no_link
+  ring.mend_link(2, 50)
+  expect ring.send(:b).0 == :back(Trip { sent: 600, received: 950 })
+}
+
+test "a frame is lost if it's garbled, or a cable breaks under it or behind it" {
+  var ring = small_ring()
+  match each(0..3) {
+    0 => ring.garble(1, :b)
+    1 => ring.break_link(1, after: 150)
+    else => {
+      ring.break_link(2)
+      ring.break_link(0, after: 150)
+    }
+  }
+
+  expect ring.send(:a).0 is :lost
+}
+
+test "each joint starts by its own counter, and its motor turns to the target" {
+  var ring = small_ring()
+  for order in [Order.hold, :stage(1), :release(1, 11_000)] { _ = ring.send(:a, order) }
+  ring.wait_for_tick(20_000)
+  expect ring.nodes.map(node => node.started_at) == [6000, 10_000]
+  expect ring.nodes.map(node => node.position) == [14, 10]
+  ring.restart_joint(0)
+  ring.wait(50_000)
+  expect ring.nodes.map(node => node.position) == [14, 30]
+}
