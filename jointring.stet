@@ -4,10 +4,28 @@
 
 pub module
 
-import ./frame
+import ./frame { Header, JointCount, Setpoint, Steering }
+import ./lane { Lane }
+import ./wiring
+
+// A joint stops by itself after this many periods of silence. It rides out one lost cycle.
+const watchdog_periods = 3
 
 pub type End = frame.End
+pub type Position = frame.Position
 pub type Time = frame.Time
+pub type Wiring = wiring.Wiring
+
+// The limit keeps the watchdog within its 32 bits of the frame.
+pub type Period = Int where 1 <= it <= 1_000_000_000
+
+pub data Settings {
+  period_ns: Period = 1_000_000,  // How often you'll call `cycle`.
+
+  // How many joints the arm should have. A broken ring can't be started without it, since a second
+  // break could be hiding some.
+  joints: JointCount? = none,
+}
 
 // When a frame left the driver, and when it came back.
 pub data Trip { sent: Time, received: Time }
@@ -20,4 +38,89 @@ pub port Bus {
   // Sends a frame from one end, and overwrites it with the frame that comes back at either end.
   // `no_link` means that this end's own cable is broken, and `lost` that nothing came in time.
   exchange(end: End, edit bytes: [u8]) -> back(Trip) | no_link | lost
+}
+
+pub type StartError = no_answer | no_joints | too_many_joints | broken_ring | wrong_count(u8)
+
+pub StartError is Shown {
+  fn text(self) -> Text {
+    match self {
+      :no_answer => "the frames that count the joints were lost, or disagreed"
+      :no_joints => "the ring has no joints"
+      :too_many_joints => "the ring has more than {frame.max_joints} joints"
+      :broken_ring => "the ring is broken, so the settings must say how many joints it has"
+      :wrong_count(found) => "found {found} joints, which isn't the number in the settings"
+    }
+  }
+}
+
+pub unique type Driver {
+  pub readonly joint_count: JointCount,
+  pub readonly wiring: Wiring,  // As of the last cycle.
+  settings: Settings,
+  from_a: Lane,
+  from_b: Lane,
+  positions: List<Position?>,
+}
+
+// Counts the joints, which also stops them, and allocates all that the driver will ever need.
+pub fn Driver.start(settings: Settings = Settings {}) -> Driver fails StartError uses Bus {
+  from_a = count_from(:a)
+  from_b = count_from(:b)
+  found = match (from_a, from_b) {
+    (:through(one_way), :through(other_way)) if one_way == other_way => Int(one_way)
+    (:turned(near_a), :turned(near_b)) => Int(near_a) + near_b
+    else => fail :no_answer
+  }
+
+  counted = JointCount.of(found) else fail :too_many_joints
+  if from_a is :turned(_) and settings.joints is none { fail :broken_ring }
+  joints = settings.joints else counted
+  cables = wiring.locate(joints, from_a, from_b)
+  if cables is :wrong_count { fail :wrong_count(u8(counted)) }
+  if joints == 0 { fail :no_joints }
+
+  Driver {
+    joint_count: joints,
+    wiring: cables,
+    settings,
+    from_a: Lane.new(:a, joints),
+    from_b: Lane.new(:b, joints),
+    positions: List.filled(joints, none),
+  }
+}
+
+// A frame with no slots only collects a hop from each joint.
+fn count_from(origin: End) -> wiring.Route {
+  var lane = Lane.new(origin, 0)
+  header = Header { order: :hold, origin, time: Bus.now(), watchdog: 0 }
+  lane.send(header, _ => Setpoint { target: 0, steering: Steering {} })
+  lane.route
+}
+
+// Sends one frame from each end, and takes in what they bring back. Call it once in every period.
+pub fn Driver.cycle(edit self) uses Bus {
+  watchdog = u32(watchdog_periods * @settings.period_ns)
+  header = Header { order: :hold, origin: :a, time: Bus.now(), watchdog }
+  setpoint = Setpoint { target: 0, steering: Steering {} }
+  @from_a.send(header, _ => setpoint)
+  @from_b.send(Header { ..header, origin: :b }, _ => setpoint)
+
+  @wiring = wiring.locate(@joint_count, @from_a.route, @from_b.route)
+  for joint in 0..@joint_count {
+    report = if @wiring is :wrong_count {
+      none
+    } else {
+      @from_b.report(joint) else @from_a.report(joint)
+    }
+
+    @positions[joint] = report?.position
+  }
+}
+
+// Where a joint was in the last cycle, or none if it didn't answer.
+pub fn Driver.position(self, joint: Size) -> Position? {
+  require joint < @joint_count
+
+  @positions[joint]
 }

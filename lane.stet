@@ -1,0 +1,56 @@
+// One direction round the ring: its frame, which is allocated once, and how its last trip went.
+
+import ./frame { End, Header, JointCount, Report, Setpoint }
+import ./jointring { Bus, Trip }
+import ./wiring { Route }
+
+pub type Lane {
+  pub readonly origin: End,
+  pub readonly route: Route = :lost,
+  pub readonly trip: Trip = Trip { sent: 0, received: 0 },
+  joints: JointCount,
+  bytes: List<u8>,
+} where bytes.size == frame.size_for(joints)
+
+pub fn Lane.new(origin: End, joints: JointCount) -> Lane {
+  Lane { origin, joints, bytes: List.filled(frame.size_for(joints), u8(0)) }
+}
+
+pub fn Lane.send(edit self, header: Header, setpoint_for: fn(Size) -> Setpoint) {
+  for joint in 0..@joints {
+    frame.write_setpoint(edit @bytes, joint, setpoint_for(joint))
+  }
+
+  frame.write_header(edit @bytes, header)
+  frame.seal(edit @bytes)
+
+  match Bus.exchange(@origin, edit @bytes) {
+    :back(trip) => {
+      @trip = trip
+      @route = route_of(@bytes, header)
+    }
+    :no_link => @route = :turned(0)
+    :lost => @route = :lost
+  }
+}
+
+// A frame that's damaged, or isn't the one that was sent, is as good as lost.
+fn route_of(bytes: [u8], sent: Header) -> Route {
+  if frame.read_header(bytes) != sent { return :lost }
+  hops = frame.hops(bytes)
+  returns = frame.returns(bytes)
+  if returns == 0 { :through(hops) } else if returns == hops { :turned(hops) } else { :lost }
+}
+
+// What a joint wrote in the last frame, or none if the frame didn't reach it and come back.
+pub fn Lane.report(self, joint: Size) -> Report? {
+  require joint < @joints
+
+  reached = match @route {
+    :through(count) | :turned(count) => Int(count)
+    :lost => 0
+  }
+
+  hop = if @origin is :a { joint } else { @joints - 1 - joint }
+  if hop < reached { frame.read_report(@bytes, joint) } else { none }
+}

@@ -1,0 +1,45 @@
+// Works out the state of the cables from how far the two frames of a cycle got.
+
+import ./frame { JointCount }
+
+// A frame went `through` to the other end, or was `turned` back by a break, after that many joints.
+pub type Route = through(u8) | turned(u8) | lost
+
+// - `broken` has the link that's broken. Every joint can still be reached.
+// - `severed` has the two outermost broken links. The joints between them can't be reached.
+// - `wrong_count` means that the frames met more joints than the driver has, or a whole ring of
+//   fewer. Slots go by position, so nothing in such frames can be trusted.
+// - `unknown` means that a frame was lost, or that a cable changed between the two frames.
+pub type Wiring =
+  | whole
+  | broken(JointCount)
+  | severed(JointCount, JointCount)
+  | wrong_count
+  | unknown
+
+pub fn locate(joints: JointCount, from_a: Route, from_b: Route) -> Wiring {
+  if not fits(joints, from_a) or not fits(joints, from_b) { return :wrong_count }
+  match (from_a, from_b) {
+    (:through(_), :through(_)) => :whole
+    (:turned(near_a), :turned(near_b)) => {
+      first = Int(near_a)
+      last = joints - near_b
+      if first == last {
+        :broken(first)
+      } else if first < last {
+        :severed(first, last)
+      } else {
+        :wrong_count
+      }
+    }
+    else => :unknown
+  }
+}
+
+fn fits(joints: JointCount, route: Route) -> Bool {
+  match route {
+    :through(count) => count == joints
+    :turned(count) => count <= joints
+    :lost => true
+  }
+}

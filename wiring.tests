@@ -1,0 +1,89 @@
+import ./jointring { Bus, Settings }
+import ./rig { Rig }
+import ./simulation { Ring }
+
+test "the driver counts the joints" {
+  joints = each(1, 2, 7, 254)
+  rig = Rig.new(Ring.typical(joints))
+  expect rig.driver.joint_count == joints and rig.driver.wiring is :whole
+}
+
+test "a ring that can't be counted is refused" {
+  expect Rig.new(Ring.typical(0)) fails :no_joints
+  expect Rig.new(Ring.typical(255)) fails :too_many_joints
+  expect Rig.new(Ring.typical(300)) fails :too_many_joints
+  expect Rig.new(Ring.typical(6), Settings { joints: 7 }) fails :wrong_count(6)
+
+  var ring = Ring.typical(7)
+  ring.garble(3, each(frame.End.all))
+  expect Rig.new(ring) fails :no_answer
+}
+
+test "a broken ring starts only if the number of joints is given" {
+  var ring = Ring.typical(7)
+  ring.break_link(2)
+  expect Rig.new(ring) fails :broken_ring
+  expect Rig.new(ring, Settings { joints: 6 }) fails :wrong_count(7)
+  expect Rig.new(ring, Settings { joints: 7 }).driver.wiring == :broken(2)
+  ring.break_link(4)
+  expect Rig.new(ring, Settings { joints: 7 }).driver.wiring == :severed(2, 4)
+}
+
+test "any one or two breaks are located, and only the joints between them go silent" {
+  first = each(0..=4)
+  last = each(first..=4)
+  var rig = Rig.new(Ring.typical(4))
+  rig.ring.break_link(first)
+  rig.ring.break_link(last)
+  rig.run()
+  expect rig.driver.wiring == if first == last { :broken(first) } else { :severed(first, last) }
+  for joint in 0..4 {
+    expect (rig.driver.position(joint) is none) == (first <= joint < last)
+  }
+
+  rig.ring.mend_link(first)
+  rig.ring.mend_link(last)
+  rig.run()
+  expect rig.driver.wiring is :whole
+}
+
+test "when one frame is lost, the other still collects every position" {
+  var rig = Rig.new(Ring.typical(3))
+  rig.ring.garble(each(0..=3), each(frame.End.all))
+  rig.run()
+  expect rig.driver.wiring is :unknown
+  for joint in 0..3 { expect rig.driver.position(joint) == 0 }
+}
+
+test "nothing is believed from a ring that has gained or lost a joint" {
+  var rig = Rig.new(Ring.typical(3))
+  joints = each(2, 4)
+  rig.ring = Ring.typical(joints)
+  if joints == 4 and each(false, true) { rig.ring.break_link(2) }
+  rig.run()
+  expect rig.driver.wiring is :wrong_count
+  for joint in 0..3 { expect rig.driver.position(joint) is none }
+}
+
+// An adapter that's one frame behind at each end.
+type Lagging { last: [List<u8>; 2] = [[], []] }
+
+Lagging is Bus {
+  forward now
+
+  fn exchange(edit self, end: frame.End, edit bytes: [u8]) -> Bus.exchange {
+    outcome = Bus.exchange(end, edit bytes)
+    earlier = replace(edit @last[Int(end)], copy bytes)
+    if earlier.size == bytes.size { bytes.copy_from(earlier) }
+    outcome
+  }
+}
+
+test "a frame from an earlier cycle counts as lost" {
+  var rig = Rig.new(Ring.typical(3)), lagging = Lagging {}
+  for cycle in 0..2 {
+    rig.ring.wait(1000)
+    with Bus = edit rig.ring, Bus = edit lagging { rig.driver.cycle() }
+    expect (rig.driver.position(0) is none) == (cycle == 1)
+  }
+}
