@@ -14,8 +14,8 @@ pub type Joint {
   pub readonly goal: Position? = none,  // Where to drive to. With none, hold still.
   pub readonly applied: u64 = 0,        // The number of the last command that was applied.
   pub readonly accepted: Command = Command { number: 0, target: 0 },
+  pub readonly steering: Steering = Steering {},
   start: StartTime = 0,
-  steering: Steering = Steering {},
   silence_limit: Int = 0,  // When the watchdog trips, on the joint's counter.
 }
   claim @applied <= @accepted.number

@@ -6,6 +6,7 @@ pub module
 
 import ./frame { Header, JointCount, Setpoint, Steering }
 import ./lane { Lane }
+import ./timing { Timing }
 import ./wiring
 
 // A joint stops by itself after this many periods of silence. It rides out one lost cycle.
@@ -21,6 +22,7 @@ pub type Period = Int where 1 <= it <= 1_000_000_000
 
 pub data Settings {
   period_ns: Period = 1_000_000,  // How often you'll call `cycle`.
+  tolerance_ns: u32 = 500,        // How far a joint's clock may be from the driver's.
 
   // How many joints the arm should have. A broken ring can't be started without it, since a second
   // break could be hiding some.
@@ -61,6 +63,8 @@ pub unique type Driver {
   from_a: Lane,
   from_b: Lane,
   positions: List<Position?>,
+  aligned: List<Bool>,
+  timing: Timing,
 }
 
 // Counts the joints, which also stops them, and allocates all that the driver will ever need.
@@ -87,6 +91,8 @@ pub fn Driver.start(settings: Settings = Settings {}) -> Driver fails StartError
     from_a: Lane.new(:a, joints),
     from_b: Lane.new(:b, joints),
     positions: List.filled(joints, none),
+    aligned: List.filled(joints, false),
+    timing: Timing.new(joints, settings),
   }
 }
 
@@ -102,11 +108,14 @@ fn count_from(origin: End) -> wiring.Route {
 pub fn Driver.cycle(edit self) uses Bus {
   watchdog = u32(watchdog_periods * @settings.period_ns)
   header = Header { order: :hold, origin: :a, time: Bus.now(), watchdog }
-  setpoint = Setpoint { target: 0, steering: Steering {} }
-  @from_a.send(header, _ => setpoint)
-  @from_b.send(Header { ..header, origin: :b }, _ => setpoint)
+  @from_a.send(header, joint => Setpoint { target: 0, steering: @timing.clocks[joint].steering })
+  @from_b.send(Header { ..header, origin: :b }, joint => Setpoint {
+    target: 0,
+    steering: @timing.clocks[joint].steering,
+  })
 
   @wiring = wiring.locate(@joint_count, @from_a.route, @from_b.route)
+  @timing.measure(@wiring, @from_a, @from_b)
   for joint in 0..@joint_count {
     report = if @wiring is :wrong_count {
       none
@@ -115,6 +124,7 @@ pub fn Driver.cycle(edit self) uses Bus {
     }
 
     @positions[joint] = report?.position
+    @aligned[joint] = @timing.is_aligned(joint, header.time)
   }
 }
 
@@ -123,4 +133,25 @@ pub fn Driver.position(self, joint: Size) -> Position? {
   require joint < @joint_count
 
   @positions[joint]
+}
+
+// A link's one-way delay as last measured, or none if it's broken, cut off or not yet measured.
+pub fn Driver.link_delay_ns(self, link: Size) -> u32? {
+  require link <= @joint_count
+
+  @timing.delay(link)
+}
+
+// How far a joint's steered clock was ahead of the driver's, when that was last measured.
+pub fn Driver.clock_error_ns(self, joint: Size) -> Int? {
+  require joint < @joint_count
+
+  @timing.clocks[joint].error
+}
+
+// Whether a joint's clock has settled within the tolerance, and has been measured lately.
+pub fn Driver.is_aligned(self, joint: Size) -> Bool {
+  require joint < @joint_count
+
+  @aligned[joint]
 }

@@ -54,3 +54,10 @@ pub fn Lane.report(self, joint: Size) -> Report? {
   hop = if @origin is :a { joint } else { @joints - 1 - joint }
   if hop < reached { frame.read_report(@bytes, joint) } else { none }
 }
+
+// For a frame that was turned back, the time between its two passes, on the joint's counter.
+pub fn Lane.time_beyond(self, joint: Size) -> u32 {
+  require joint < @joints
+
+  frame.time_beyond(@bytes, joint)
+}

@@ -68,6 +68,12 @@ pub fn Ring.typical(joints: Size, seed: Int = 0) -> Ring {
 
 pub fn Ring.delay(self, link: Size) -> Size { @links[link].delay }
 
+// How far a joint's steered clock is really ahead, at this moment.
+pub fn Ring.clock_error(self, index: Size) -> Int {
+  node = @nodes[index]
+  node.counter(@time) - node.controller.steering.offset_at(@time) - @time
+}
+
 // Breaks a cable, now or after some nanoseconds. A frame that's on it at that moment is lost.
 pub fn Ring.break_link(edit self, link: Size, after: Size = 0) {
   @links[link].breaks_at = @time + after

@@ -1,0 +1,132 @@
+// Measures the ring from the timestamps in each cycle's frames.
+//
+// Every joint sees a frame leave one end, and later sees a frame head back to that end. In a whole
+// ring those are the two frames, and in a broken one it's the same frame, turned back. The driver
+// times the whole loop and the joint times the gap between its two sightings, so the difference is
+// twice the joint's distance from that end. Neither needs to know how the other's clock is set.
+// And halfway through the gap is halfway through the loop, which gives the offset between the
+// clocks.
+
+import ./frame { JointCount, Time }
+import ./jointring { Settings, Trip }
+import ./lane { Lane }
+import ./tracker { Tracker }
+import ./wiring { Wiring }
+
+// A link's one-way delay in nanoseconds, with half of the time spent in the joint at each end.
+pub type Delay = u32
+
+// The difference between two Times.
+type Interval = Int where -(1 << 60) < it < 1 << 60
+
+// A clock that hasn't been measured for this many periods is no longer trusted.
+const max_unmeasured_periods = 9
+
+pub type Timing {
+  pub readonly joints: JointCount,
+  pub readonly clocks: List<Tracker>,
+  delays: List<Delay?>,
+  settings: Settings,
+} where clocks.size == joints and delays.size == joints + 1
+
+pub fn Timing.new(joints: JointCount, settings: Settings) -> Timing {
+  clocks = List.filled(joints, Tracker.new())
+  Timing { joints, clocks, delays: List.filled(joints + 1, none), settings }
+}
+
+pub fn Timing.is_aligned(self, joint: Size, now: Time) -> Bool {
+  require joint < @joints
+
+  clock = @clocks[joint]
+  clock.is_settled() and now - clock.steering.time <= max_unmeasured_periods * @settings.period_ns
+}
+
+pub fn Timing.delay(self, link: Size) -> Delay? {
+  require link <= @joints
+
+  @delays[link]
+}
+
+pub fn Timing.measure(edit self, cables: Wiring, from_a: Lane, from_b: Lane) {
+  match cables {
+    :whole => @measure_whole(from_a, from_b)
+    :broken(_) | :severed(_, _) | :unknown => {
+      @measure_turned(from_a)
+      @measure_turned(from_b)
+      @measure_one_way(from_a)
+      @measure_one_way(from_b)
+    }
+    :wrong_count => {}
+  }
+
+  if cables is :severed(first, last) { @delays[first..=last].fill(none) }
+}
+
+fn Timing.measure_whole(edit self, from_a: Lane, from_b: Lane) {
+  round_trip = Trip { sent: from_a.trip.sent, received: from_b.trip.received }
+  var previous = 0
+  for joint in 0..@joints {
+    first = from_a.report(joint) else return
+    second = from_b.report(joint) else return
+    distance = @measure_joint(joint, round_trip, first.stamp, second.stamp - first.stamp)
+    @delays[joint] = Delay.of(distance - previous)
+    previous = distance
+  }
+
+  // Distances average both directions. So must this, or the last link would get all their jitter.
+  both_ways = from_a.trip.received - from_a.trip.sent + from_b.trip.received - from_b.trip.sent
+  @delays[@joints] = Delay.of(both_ways / 2 - previous)
+}
+
+fn Timing.measure_turned(edit self, lane: Lane) {
+  :turned(reached) = lane.route else return
+  var previous = 0
+  for hop in 0..Int(reached) {
+    joint = frame.slot_at(lane.origin, hop, @joints)
+    report = lane.report(joint) else return
+    distance = @measure_joint(joint, lane.trip, report.stamp, lane.time_beyond(joint))
+    @delays[@link_at(lane, hop)] = Delay.of(distance - previous)
+    previous = distance
+  }
+
+  // The broken cable may be replaced by one of another length.
+  @delays[@link_at(lane, reached)] = none
+}
+
+// Gives the joint's tracker a sample, and returns the joint's distance from the loop's end, in
+// nanoseconds. The joint's counter read `stamp` at its first sighting, and `gap` more at its
+// second.
+fn Timing.measure_joint(edit self, joint: Size, trip: Trip, stamp: Time, gap: Interval) -> Int {
+  require joint < @joints
+
+  span = trip.received - trip.sent
+  edit clock = @clocks[joint]
+  clock.observe((trip.sent + trip.received) / 2, stamp - trip.sent + (gap - span) / 2, @settings)
+
+  gained = Int((i128(gap) * i128(clock.steering.drift) + (1 << 31)) >> 32)
+  (span - (gap - gained)) / 2
+}
+
+// When only one frame gets through, the delays that are already known stand in for the other, as
+// long as they still add up to its trip.
+fn Timing.measure_one_way(edit self, lane: Lane) {
+  if lane.route is not :through(_) { return }
+  var expected = 0
+  for delay in @delays { expected += delay else return }
+  if (lane.trip.received - lane.trip.sent - expected).abs() > @settings.tolerance_ns { return }
+
+  var passed = lane.trip.sent
+  for hop in 0..@joints {
+    joint = frame.slot_at(lane.origin, hop, @joints)
+    report = lane.report(joint) else return
+    passed = Time.of(passed + (@delays[@link_at(lane, hop)] else return)) else return
+    @clocks[joint].observe(passed, report.stamp - passed, @settings)
+  }
+}
+
+// The link that a lane's frame crosses after `hop` joints.
+fn Timing.link_at(self, lane: Lane, hop: Size) -> Size {
+  require hop <= @joints
+
+  if lane.origin is :a { hop } else { @joints - hop }
+}

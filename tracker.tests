@@ -1,0 +1,88 @@
+import ./rig { Rig }
+import ./simulation { Crystal, Ring }
+
+// Judges by the simulation's true time, and not only by the driver's own measure.
+fn Rig.expect_aligned(self, within: Int) {
+  for joint in 0..@driver.joint_count {
+    expect @driver.is_aligned(joint)
+    expect @ring.clock_error(joint).abs() <= within
+    expect @driver.clock_error_ns(joint) is some(error) and error.abs() <= within
+  }
+}
+
+fn settled_rig(seed: Int = 0) -> Rig {
+  var rig = Rig.new(Ring.typical(7, seed))
+  rig.run(20)
+  rig
+}
+
+test "clocks that start far apart are aligned in eight cycles" (seed: Int) {
+  var rig = Rig.new(Ring.typical(7, seed))
+  rig.run(7)
+  expect not rig.driver.is_aligned(0)
+  rig.run()
+  rig.expect_aligned(within: 25)
+}
+
+test "clocks are aligned at short and long periods, and with poor crystals" {
+  crystals = [Crystal { start: 1 << 59, drift_ppb: 2_000_000 }, Crystal { drift_ppb: -2_000_000 }]
+  period_ns = each(10_000, 1_000_000, 1_000_000_000)
+  var rig = Rig.new(Ring.new(crystals, [500, 600, 700], jitter: 4), Settings { period_ns })
+  rig.run(20)
+  rig.expect_aligned(within: 25)
+}
+
+test "clocks stay aligned through a break, and a repair with a longer cable" {
+  var rig = settled_rig()
+  link = each(0..=7)
+  rig.ring.break_link(link)
+  for cycle in 0..60 {
+    if cycle == 30 { rig.ring.mend_link(link, 20_000) }
+    rig.run()
+    rig.expect_aligned(within: 25)
+  }
+}
+
+test "a slow change of drift is followed" {
+  var rig = Rig.new(Ring.new([Crystal {}], [500, 500], jitter: 4))
+  rig.run(20)
+  for step in 0..300 {
+    rig.ring.set_drift(0, step * 100)
+    rig.run()
+    rig.expect_aligned(within: 25)
+  }
+}
+
+test "a clock that jumps isn't trusted until it has settled again" {
+  var rig = settled_rig()
+  if each(true, false) { rig.ring.restart_joint(3) } else { rig.ring.set_drift(3, 5_000_000) }
+  rig.run()
+  expect not rig.driver.is_aligned(3) and rig.driver.is_aligned(2)
+  rig.run(7)
+  rig.expect_aligned(within: 25)
+}
+
+test "the known delays keep clocks aligned while one direction is lost" {
+  var rig = settled_rig()
+  rig.ring.garble(4, each(frame.End.all), frames: 100)
+  rig.ring.set_drift(5, 0)
+  rig.run(100)
+  expect rig.driver.wiring is :unknown
+  rig.expect_aligned(within: 25)
+}
+
+test "clocks aren't trusted on delays that no longer add up" {
+  var rig = settled_rig()
+  rig.ring.mend_link(2, 5000)
+  rig.ring.garble(4, :a, frames: 100)
+  rig.run(10)
+  for joint in 0..7 { expect not rig.driver.is_aligned(joint) }
+}
+
+test "no sample can overflow a tracker" (samples: List<(Time, Offset)>, settings: Settings) {
+  var tracker = Tracker.new()
+  for (time, offset) in samples {
+    tracker.observe(time, offset, settings)
+    expect tracker.steering.time == time
+  }
+}
