@@ -4,7 +4,8 @@
 
 pub module
 
-import ./frame { Header, JointCount, Setpoint, Steering }
+import ./arm { Arm, News }
+import ./frame { JointCount, Setpoint, Steering }
 import ./lane { Lane }
 import ./timing { Timing }
 import ./wiring
@@ -12,8 +13,16 @@ import ./wiring
 // A joint stops by itself after this many periods of silence. It rides out one lost cycle.
 const watchdog_periods = 3
 
+// A movement starts this long after its release. If a joint misses the release, the driver knows by
+// the next cycle, which is within one watchdog. Within a second watchdog every joint has either
+// heard the hold or tripped. So no joint starts without the others.
+const lead_periods = 2 * watchdog_periods + 1
+
 pub type End = frame.End
 pub type Position = frame.Position
+pub type Reason = arm.Reason
+pub type Refusal = arm.Refusal
+pub type State = arm.State
 pub type Time = frame.Time
 pub type Wiring = wiring.Wiring
 
@@ -62,8 +71,8 @@ pub unique type Driver {
   settings: Settings,
   from_a: Lane,
   from_b: Lane,
-  positions: List<Position?>,
-  aligned: List<Bool>,
+  news: List<News>,
+  arm: Arm,
   timing: Timing,
 }
 
@@ -90,8 +99,8 @@ pub fn Driver.start(settings: Settings = Settings {}) -> Driver fails StartError
     settings,
     from_a: Lane.new(:a, joints),
     from_b: Lane.new(:b, joints),
-    positions: List.filled(joints, none),
-    aligned: List.filled(joints, false),
+    news: List.filled(joints, News {}),
+    arm: Arm.new(joints),
     timing: Timing.new(joints, settings),
   }
 }
@@ -99,40 +108,56 @@ pub fn Driver.start(settings: Settings = Settings {}) -> Driver fails StartError
 // A frame with no slots only collects a hop from each joint.
 fn count_from(origin: End) -> wiring.Route {
   var lane = Lane.new(origin, 0)
-  header = Header { order: :hold, origin, time: Bus.now(), watchdog: 0 }
-  lane.send(header, _ => Setpoint { target: 0, steering: Steering {} })
+  lane.send(:hold, Bus.now(), 0, _ => Setpoint { target: 0, steering: Steering {} })
   lane.route
 }
 
 // Sends one frame from each end, and takes in what they bring back. Call it once in every period.
 pub fn Driver.cycle(edit self) uses Bus {
+  time = Bus.now()
+  order = @arm.next_order(start: time + lead_periods * @settings.period_ns)
   watchdog = u32(watchdog_periods * @settings.period_ns)
-  header = Header { order: :hold, origin: :a, time: Bus.now(), watchdog }
-  @from_a.send(header, joint => Setpoint { target: 0, steering: @timing.clocks[joint].steering })
-  @from_b.send(Header { ..header, origin: :b }, joint => Setpoint {
-    target: 0,
-    steering: @timing.clocks[joint].steering,
-  })
+  @from_a.send(order, time, watchdog, joint => setpoint(@arm, @timing, joint))
+  @from_b.send(order, time, watchdog, joint => setpoint(@arm, @timing, joint))
 
   @wiring = wiring.locate(@joint_count, @from_a.route, @from_b.route)
   @timing.measure(@wiring, @from_a, @from_b)
   for joint in 0..@joint_count {
-    report = if @wiring is :wrong_count {
-      none
-    } else {
-      @from_b.report(joint) else @from_a.report(joint)
+    latest = @from_b.report(joint) else @from_a.report(joint)
+    @news[joint] = News {
+      report: if @wiring is :wrong_count { none } else { latest },
+      is_aligned: @timing.is_aligned(joint, time),
     }
-
-    @positions[joint] = report?.position
-    @aligned[joint] = @timing.is_aligned(joint, header.time)
   }
+
+  @arm.update(@news, is_severed: @wiring is :severed(_, _))
 }
+
+fn setpoint(commanded: Arm, measured: Timing, joint: Size) -> Setpoint {
+  require joint < commanded.targets.size, joint < measured.joints
+
+  Setpoint { target: commanded.targets[joint], steering: measured.clocks[joint].steering }
+}
+
+pub fn Driver.state(self) -> State { @arm.state }
+
+// Ends a hold. It's refused unless every joint confirmed the hold in the last cycle, with its clock
+// aligned. No movement that the hold stopped goes on.
+pub fn Driver.resume(edit self) fails Refusal { @arm.resume() }
+
+// Stages a movement, with a target for each joint, and returns its command number. The following
+// cycles release it once every joint has confirmed that number.
+pub fn Driver.move_to(edit self, targets: [Position]) -> u64 fails Refusal { @arm.move_to(targets) }
+
+// From the next cycle on, tells every joint to stop, and to drop any command that it hasn't
+// started.
+pub fn Driver.hold(edit self) { @arm.hold() }
 
 // Where a joint was in the last cycle, or none if it didn't answer.
 pub fn Driver.position(self, joint: Size) -> Position? {
   require joint < @joint_count
 
-  @positions[joint]
+  @news[joint].report?.position
 }
 
 // A link's one-way delay as last measured, or none if it's broken, cut off or not yet measured.
@@ -153,5 +178,5 @@ pub fn Driver.clock_error_ns(self, joint: Size) -> Int? {
 pub fn Driver.is_aligned(self, joint: Size) -> Bool {
   require joint < @joint_count
 
-  @aligned[joint]
+  @news[joint].is_aligned
 }

@@ -1,6 +1,6 @@
 // One direction round the ring: its frame, which is allocated once, and how its last trip went.
 
-import ./frame { End, Header, JointCount, Report, Setpoint }
+import ./frame { End, Header, JointCount, Order, Report, Setpoint, Time }
 import ./jointring { Bus, Trip }
 import ./wiring { Route }
 
@@ -16,7 +16,14 @@ pub fn Lane.new(origin: End, joints: JointCount) -> Lane {
   Lane { origin, joints, bytes: List.filled(frame.size_for(joints), u8(0)) }
 }
 
-pub fn Lane.send(edit self, header: Header, setpoint_for: fn(Size) -> Setpoint) {
+pub fn Lane.send(
+  edit self,
+  order: Order,
+  time: Time,
+  watchdog: u32,
+  setpoint_for: fn(Size) -> Setpoint,
+) {
+  header = Header { order, origin: @origin, time, watchdog }
   for joint in 0..@joints {
     frame.write_setpoint(edit @bytes, joint, setpoint_for(joint))
   }

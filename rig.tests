@@ -17,3 +17,15 @@ pub fn Rig.run(edit self, cycles: Size = 1) {
     with Bus = edit @ring { @driver.cycle() }
   }
 }
+
+// A rig whose clocks have settled, and whose arm is ready to move.
+pub fn Rig.ready(joints: Size, seed: Int = 0) -> Rig {
+  var rig = Rig.new(Ring.typical(joints, seed))
+  rig.run(10)
+  rig.driver.resume()
+  rig
+}
+
+pub fn Rig.positions(self) -> List<i32> { @ring.nodes.map(node => node.position) }
+
+pub fn Rig.starts(self) -> List<Size> { @ring.nodes.map(node => node.starts) }

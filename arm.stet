@@ -1,0 +1,173 @@
+// Decides what the joints are told: when a command is staged, when it's released, and when the arm
+// holds. It knows nothing of frames or cables.
+
+import ./frame { JointCount, Order, Phase, Position, Report, StartTime }
+
+// A u64 is a command number. A released command starts at the given time on the driver's clock,
+// and the arm is `ready` again once every joint has reported that it started.
+pub type State = holding(Reason) | ready | staging(u64) | released(u64, StartTime)
+
+// The first cause of a hold. A Size is the joint at fault.
+pub type Reason =
+  | starting
+  | requested
+  | unreachable(Size)
+  | tripped(Size)
+  | out_of_step(Size)
+  | misaligned(Size)
+
+pub Reason is Shown {
+  fn text(self) -> Text {
+    match self {
+      :starting => "the driver has just started"
+      :requested => "a hold was requested"
+      :unreachable(joint) => "joint {joint} is unreachable"
+      :tripped(joint) => "joint {joint} stopped by itself"
+      :out_of_step(joint) => "joint {joint} didn't follow its order"
+      :misaligned(joint) => "joint {joint}'s clock isn't aligned"
+    }
+  }
+}
+
+pub type Refusal =
+  | holding
+  | busy
+  | wrong_target_count
+  | out_of_numbers
+  | not_confirmed(Size)
+  | misaligned(Size)
+
+pub Refusal is Shown {
+  fn text(self) -> Text {
+    match self {
+      :holding => "the arm is holding"
+      :busy => "the last command hasn't started yet"
+      :wrong_target_count => "a command needs one target for each joint"
+      :out_of_numbers => "every command number has been used"
+      :not_confirmed(joint) => "joint {joint} didn't confirm the hold in the last cycle"
+      :misaligned(joint) => "joint {joint}'s clock isn't aligned"
+    }
+  }
+}
+
+// What one cycle found out about a joint.
+pub data News { report: Report? = none, is_aligned: Bool = false }
+
+pub type Contact = answered | missed | unreachable
+
+// `phase` and `command` are from the joint's latest report.
+pub data Status {
+  contact: Contact = :unreachable,
+  phase: Phase = :tripped,
+  command: u64 = 0,
+  is_aligned: Bool = false,
+}
+
+pub fn Status.confirms(self, number: u64) -> Bool {
+  @command == number and @phase is :staged | :released | :started
+}
+
+pub type Arm {
+  pub readonly state: State = :holding(:starting),
+  pub readonly statuses: List<Status>,
+  pub readonly targets: List<Position>,
+  last_number: u64 = 0,
+} where targets.size == statuses.size
+
+pub fn Arm.new(joints: JointCount) -> Arm {
+  Arm { statuses: List.filled(joints, Status {}), targets: List.filled(joints, i32(0)) }
+}
+
+pub fn Arm.hold(edit self) {
+  if @state is not :holding(_) { @state = :holding(:requested) }
+}
+
+pub fn Arm.resume(edit self) fails Refusal {
+  if @state is not :holding(_) { return }
+  for joint, status in @statuses {
+    if status.contact is not :answered or status.phase is not :holding {
+      fail :not_confirmed(joint)
+    }
+
+    if not status.is_aligned { fail :misaligned(joint) }
+  }
+
+  @state = :ready
+}
+
+pub fn Arm.move_to(edit self, targets: [Position]) -> u64 fails Refusal {
+  if targets.size != @targets.size { fail :wrong_target_count }
+  if @state is :holding(_) { fail :holding }
+  if @state is not :ready { fail :busy }
+
+  // The joints may remember numbers from an earlier driver.
+  var newest = @last_number
+  for status in @statuses { newest = max(newest, status.command) }
+  number = newest.checked_add(1) else fail :out_of_numbers
+
+  @targets.copy_from(targets)
+  @last_number = number
+  @state = :staging(number)
+  number
+}
+
+// The order for the cycle that's beginning. A command that's released now starts at `start`.
+pub fn Arm.next_order(edit self, start: StartTime) -> Order {
+  if @state is :staging(number) and @statuses.all(status => status.confirms(number)) {
+    @state = :released(number, start)
+  }
+
+  match @state {
+    :holding(_) => :hold
+    :ready => :carry_on
+    :staging(number) => :stage(number)
+    :released(number, at) => :release(number, at)
+  }
+}
+
+// Takes in the cycle that has just ended. If it's known that the ring `is_severed`, a joint that
+// didn't answer gets no second chance.
+pub fn Arm.update(edit self, news: [News], is_severed: Bool) {
+  require news.size == @statuses.size
+
+  var first_fault: Reason? = none
+  for joint in 0..news.size {
+    status = updated(@statuses[joint], news[joint], is_severed)
+    @statuses[joint] = status
+    if first_fault is none { first_fault = fault(@state, joint, status) }
+  }
+
+  if @state is :holding(_) { return }
+  if first_fault is some(reason) {
+    @state = :holding(reason)
+  } else if @state is :released(_, _) and @statuses.all(status => status.phase is :started) {
+    @state = :ready
+  }
+}
+
+fn updated(status: Status, news: News, is_severed: Bool) -> Status {
+  is_aligned = news.is_aligned
+  if news.report is some(report) {
+    return Status { contact: :answered, phase: report.phase, command: report.command, is_aligned }
+  }
+
+  has_second_chance = status.contact is :answered and not is_severed
+  Status { ..status, contact: if has_second_chance { :missed } else { :unreachable }, is_aligned }
+}
+
+fn fault(state: State, joint: Size, status: Status) -> Reason? {
+  if status.contact is :unreachable { return :unreachable(joint) }
+  if status.phase is :tripped { return :tripped(joint) }
+  if status.contact is :answered and not follows(state, status) { return :out_of_step(joint) }
+  if status.is_aligned { none } else { :misaligned(joint) }
+}
+
+// Whether this is how a joint answers the order that's sent in this state.
+fn follows(state: State, status: Status) -> Bool {
+  match state {
+    :holding(_) => status.phase is :holding
+    :ready => status.phase is :holding | :started
+    :staging(number) => status.command == number and status.phase is :staged
+    :released(number, _) => status.command == number and status.phase is :released | :started
+  }
+}

@@ -1,0 +1,152 @@
+import ./rig { Rig }
+import ./simulation { Ring }
+
+test "all joints start at the released instant, with any one cable broken or none" {
+  var rig = Rig.ready(3)
+  if each(none, some(0), some(1), some(2), some(3)) is some(link) { rig.ring.break_link(link) }
+  expect rig.driver.move_to([100, -200, 300]) == 1
+  rig.run()
+  expect rig.driver.state() == :staging(1)
+  rig.run()
+  :released(1, start) = rig.driver.state() else panic("it wasn't released")
+  expect start == 19_000_000
+
+  rig.run(8)
+  expect rig.driver.state() is :ready and rig.starts() == [1, 1, 1]
+  for node in rig.ring.nodes {
+    expect node.started_at is some(at) and (at - start).abs() <= 50
+  }
+
+  expect [0, 1, 2].map(joint => rig.driver.position(joint)) == [100, -200, 300]
+}
+
+test "a command isn't released while one joint hasn't confirmed it" {
+  var rig = Rig.ready(3)
+  rig.ring.break_link(2)
+  rig.ring.garble(3, :a)
+  _ = rig.driver.move_to([1, 2, 3])
+  rig.run(2)
+  expect rig.driver.state() == :staging(1)
+  expect rig.ring.nodes.all(node => node.controller.phase is :staged)
+  rig.run(10)
+  expect rig.positions() == [1, 2, 3]
+}
+
+test "a cable that snaps under a frame doesn't stop a command" {
+  var rig = Rig.ready(3)
+  _ = rig.driver.move_to([1, 2, 3])
+  rig.run(each(0, 1, 8))
+  rig.ring.break_link(each(0..=3), after: 1_000_000 - rig.ring.time % 1_000_000 + 400 * each(0..14))
+  rig.run(12)
+  expect rig.driver.state() is :ready and rig.positions() == [1, 2, 3] and rig.starts() == [1, 1, 1]
+}
+
+test "when a joint is cut off, the others are held in the next cycle, and it stops by itself" {
+  var rig = Rig.ready(3)
+  _ = rig.driver.move_to([90_000, 90_000, 90_000])
+  rig.run(12)
+  rig.ring.break_link(1)
+  rig.ring.break_link(2)
+  rig.run()
+  expect rig.driver.state() == :holding(:unreachable(1))
+  rig.run()
+  expect rig.ring.nodes.map(node => node.controller.phase) == [:holding, :started, :holding]
+  rig.run(2)
+  expect rig.ring.nodes[1].controller.phase is :tripped
+  expect rig.driver.resume() fails :not_confirmed(1)
+
+  // Neither a repair nor a resume starts the old movement again.
+  stopped_at = rig.positions()
+  rig.ring.mend_link(1)
+  rig.run(5)
+  expect rig.driver.state() == :holding(:unreachable(1))
+  rig.driver.resume()
+  rig.run(5)
+  expect rig.driver.state() is :ready and rig.positions() == stopped_at
+}
+
+test "if one joint misses the release, no joint starts, even if the hold is lost too" {
+  var rig = Rig.ready(3)
+  rig.ring.break_link(2)
+  _ = rig.driver.move_to([1, 2, 3])
+  rig.run()
+  rig.period = each(1_000_000, 2_900_000)
+  rig.ring.garble(3, :a, frames: 100)
+  rig.run(2)
+  expect rig.ring.nodes.map(node => node.controller.phase)[..2] == [:released, :released]
+  expect rig.driver.state() == :holding(:unreachable(2))
+  if each(false, true) { rig.ring.garble(0, :b, frames: 100) }
+  rig.run(12)
+  expect rig.starts() == [0, 0, 0]
+}
+
+test "the arm holds if a joint restarts, a clock jumps or the driver stalls" {
+  var rig = Rig.ready(3)
+  _ = rig.driver.move_to([1, 2, 3])
+  rig.run(3)
+  reason = each(Reason.tripped(1), :misaligned(2), :tripped(0))
+  match reason {
+    :tripped(1) => rig.ring.restart_joint(1)
+    :misaligned(_) => rig.ring.set_drift(2, 5_000_000)
+    else => rig.ring.wait(10_000_000)
+  }
+
+  rig.run(20)
+  expect rig.driver.state() == :holding(reason) and rig.starts() == [0, 0, 0]
+  rig.driver.resume()
+  expect rig.driver.move_to([4, 5, 6]) == 2
+  rig.run(10)
+  expect rig.positions() == [4, 5, 6]
+}
+
+test "calls that come at the wrong time are refused" {
+  var rig = Rig.new(Ring.typical(2))
+  expect rig.driver.move_to([1, 2]) fails :holding
+  expect rig.driver.resume() fails :not_confirmed(0)
+  rig.run()
+  expect rig.driver.resume() fails :misaligned(0)
+  rig.run(7)
+  rig.driver.resume()
+  expect rig.driver.move_to([1]) fails :wrong_target_count
+  expect rig.driver.move_to([1, 2]) == 1
+  expect rig.driver.move_to([3, 4]) fails :busy
+
+  // A hold can't be taken back before the joints have heard it.
+  rig.run(2)
+  rig.driver.hold()
+  expect rig.driver.resume() fails :not_confirmed(0)
+  rig.run(10)
+  expect rig.driver.state() == :holding(:requested) and rig.starts() == [0, 0]
+}
+
+test "a new driver stops the arm, and goes on from the joints' command numbers" {
+  var first = Rig.ready(2)
+  _ = first.driver.move_to([90_000, 90_000])
+  first.run(10)
+
+  var rig = Rig.new(first.ring)
+  expect rig.ring.nodes.all(node => node.controller.goal is none)
+  rig.run(10)
+  rig.driver.resume()
+  expect rig.driver.move_to([5, 6]) == 2
+}
+
+fn answer(phase: Phase, command: u64) -> News {
+  News { report: Report { phase, command, position: 0, stamp: 0 }, is_aligned: true }
+}
+
+test "a joint that confirms another number holds the arm" {
+  var arm = Arm.new(2)
+  arm.update([answer(:holding, 4), answer(:holding, 0)], false)
+  arm.resume()
+  expect arm.move_to([1, 2]) == 5
+  arm.update([answer(:staged, 5), answer(:staged, each(u64(4), 6))], false)
+  expect arm.state == :holding(:out_of_step(1)) and arm.next_order(0) is :hold
+}
+
+test "command numbers never start over" {
+  var arm = Arm.new(1)
+  arm.update([answer(:holding, u64.max_value())], false)
+  arm.resume()
+  expect arm.move_to([1]) fails :out_of_numbers
+}
