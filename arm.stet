@@ -3,6 +3,8 @@
 
 import ./frame { JointCount, Order, Phase, Position, Report, StartTime }
 
+must not panic
+
 // A u64 is a command number. A released command starts at the given time on the driver's clock,
 // and the arm is `ready` again once every joint has reported that it started.
 pub type State = holding(Reason) | ready | staging(u64) | released(u64, StartTime)
@@ -67,28 +69,44 @@ pub fn Status.confirms(self, number: u64) -> Bool {
   @command == number and @phase is :staged | :released | :started
 }
 
+fn Status.is_holding(self) -> Bool { @contact is :answered and @phase is :holding }
+
 pub type Arm {
   pub readonly state: State = :holding(:starting),
   pub readonly statuses: List<Status>,
   pub readonly targets: List<Position>,
   last_number: u64 = 0,
 } where targets.size == statuses.size
+  // A movement is released only while every joint confirms its number.
+  claim if @state is :released(number, _) {
+    every status in @statuses { status.confirms(number) }
+  }
+
+  // While any joint is unreachable, the arm holds.
+  claim if @state is not :holding(_) {
+    every status in @statuses { status.contact is not :unreachable }
+  }
 
 pub fn Arm.new(joints: JointCount) -> Arm {
   Arm { statuses: List.filled(joints, Status {}), targets: List.filled(joints, i32(0)) }
 }
 
 pub fn Arm.hold(edit self) {
+  claim @state is :holding(_)
+
   if @state is not :holding(_) { @state = :holding(:requested) }
 }
 
 pub fn Arm.resume(edit self) fails Refusal {
+  claim if old @state is :holding(_) {
+    succeeds == @statuses.all(status => status.is_holding() and status.is_aligned)
+  }
+
+  claim @state == if succeeds and old @state is :holding(_) { State.ready } else { old @state }
+
   if @state is not :holding(_) { return }
   for joint, status in @statuses {
-    if status.contact is not :answered or status.phase is not :holding {
-      fail :not_confirmed(joint)
-    }
-
+    if not status.is_holding() { fail :not_confirmed(joint) }
     if not status.is_aligned { fail :misaligned(joint) }
   }
 
@@ -96,6 +114,19 @@ pub fn Arm.resume(edit self) fails Refusal {
 }
 
 pub fn Arm.move_to(edit self, targets: [Position]) -> u64 fails Refusal {
+  claim if succeeds {
+    old @state is :ready and @state == :staging(result) and @targets == targets
+  } else {
+    identical(self, old self)
+  }
+
+  // The number is new, so nothing that a joint said earlier can pass for its confirmation.
+  claim if succeeds {
+    result > old @last_number
+      and @last_number == result
+      and every status in @statuses { status.command < result }
+  }
+
   if targets.size != @targets.size { fail :wrong_target_count }
   if @state is :holding(_) { fail :holding }
   if @state is not :ready { fail :busy }
@@ -113,6 +144,20 @@ pub fn Arm.move_to(edit self, targets: [Position]) -> u64 fails Refusal {
 
 // The order for the cycle that's beginning. A command that's released now starts at `start`.
 pub fn Arm.next_order(edit self, start: StartTime) -> Order {
+  claim identical(@statuses, old @statuses)
+  claim (result is :hold) == (old @state is :holding(_))
+  claim (@state is :holding(_)) == (old @state is :holding(_))
+  claim if result is :release(number, _) {
+    every status in @statuses { status.confirms(number) }
+  }
+
+  // It's released as soon as it may be, and its instant never changes.
+  claim if old @state is :staging(number) and @statuses.all(status => status.confirms(number)) {
+    result == :release(number, start)
+  }
+
+  claim if old @state is :released(number, at) { result == :release(number, at) }
+
   if @state is :staging(number) and @statuses.all(status => status.confirms(number)) {
     @state = :released(number, start)
   }
@@ -129,6 +174,11 @@ pub fn Arm.next_order(edit self, start: StartTime) -> Order {
 // didn't answer gets no second chance.
 pub fn Arm.update(edit self, news: [News], is_severed: Bool) {
   require news.size == @statuses.size
+  claim @statuses.size == news.size
+  claim if old @state is :holding(_) { @state == old @state }
+  claim every joint in 0..news.size {
+    reflects(@statuses[joint], (old @statuses)[joint], news[joint], is_severed)
+  }
 
   var first_fault: Reason? = none
   for joint in 0..news.size {
@@ -142,6 +192,20 @@ pub fn Arm.update(edit self, news: [News], is_severed: Bool) {
     @state = :holding(reason)
   } else if @state is :released(_, _) and @statuses.all(status => status.phase is :started) {
     @state = :ready
+  }
+}
+
+// Only a joint's own report changes what it confirms, and silence soon makes it unreachable.
+pub spec fn reflects(status: Status, earlier: Status, news: News, is_severed: Bool) -> Bool {
+  if news.report is some(report) {
+    status.contact is :answered
+      and status.phase == report.phase
+      and status.command == report.command
+  } else {
+    status.contact is not :answered
+      and status.phase == earlier.phase
+      and status.command == earlier.command
+      and (status.contact is :unreachable) == (is_severed or earlier.contact is not :answered)
   }
 }
 

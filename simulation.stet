@@ -28,6 +28,7 @@ pub type Node {
   pub readonly position: Position = 0,
   pub readonly starts: Size = 0,          // How many times it has applied a command.
   pub readonly started_at: Time? = none,  // When it last did so.
+  pub readonly started_command: u64 = 0,  // Which one that was. A restart doesn't clear this.
   crystal: Crystal,
   epoch: Time = 0,  // When its counter read `crystal.start`.
   time: Time = 0,   // It has been simulated up to here.
@@ -176,9 +177,10 @@ fn Node.pass(edit self, edit bytes: [u8], side: End, time: Time) -> Bool {
 fn Node.run_until(edit self, time: Time) {
   while @controller.wake_time() is some(count) and count <= @counter(time) {
     @turn_motor_until(Int(max(@time_of(count), i128(@time))))
-    if @controller.poll(@counter(@time)) is not none {
+    if @controller.poll(@counter(@time)) is some(command) {
       @starts += 1
       @started_at = @time
+      @started_command = command.number
     }
   }
 

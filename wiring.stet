@@ -2,6 +2,8 @@
 
 import ./frame { JointCount }
 
+must not panic
+
 // A frame went `through` to the other end, or was `turned` back by a break, after that many joints.
 pub type Route = through(u8) | turned(u8) | lost
 
@@ -18,6 +20,14 @@ pub type Wiring =
   | unknown
 
 pub fn locate(joints: JointCount, from_a: Route, from_b: Route) -> Wiring {
+  claim if from_a is :turned(near_a) and from_b is :turned(near_b) {
+    (result is :broken(link) and link == near_a) == (Int(near_a) + near_b == joints)
+      and (result is :severed(first, last) and first == near_a and last == joints - near_b)
+        == (Int(near_a) + near_b < joints)
+  } else {
+    result is not :broken(_) and result is not :severed(_, _)
+  }
+
   if not fits(joints, from_a) or not fits(joints, from_b) { return :wrong_count }
   match (from_a, from_b) {
     (:through(_), :through(_)) => :whole

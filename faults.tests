@@ -1,0 +1,154 @@
+// Runs the driver through random faults, and judges it by what the simulated joints really did.
+
+import random
+import ./frame { End }
+import ./jointring { Bus, Trip }
+import ./rig { Rig }
+
+const joints = 4
+
+// What has happened so far. A pair is a joint and a command number.
+type Witness {
+  targets: Map<u64, List<i32>> = Map(),
+  accepted: Set<(Int, u64)> = Set(),
+  released: Set<(Int, u64)> = Set(),
+  applied: Set<(Int, u64)> = Set(),
+  instants: Map<u64, Int> = Map(),
+  starts: [Int; joints] = [0; joints],
+}
+
+fn Witness.look_at(edit self, rig: Rig) {
+  for index, node in rig.ring.nodes {
+    number = node.controller.accepted.number
+    @accepted.add((index, number))
+    if node.controller.phase is :released { @released.add((index, number)) }
+  }
+
+  for index, node in rig.ring.nodes {
+    number = node.controller.accepted.number
+    if node.controller.phase is :released {
+      for other in 0..joints { expect @accepted.has((other, number)) }
+    }
+
+    if node.controller.goal is some(goal) { expect goal == @targets[node.started_command][index] }
+
+    if node.starts > @starts[index] {
+      @starts[index] += 1
+      expect node.starts == @starts[index]
+      @note_start(index, node.started_command, node.started_at else panic("it has started"))
+    }
+  }
+}
+
+fn Witness.note_start(edit self, index: Int, number: u64, at: Int) {
+  expect not @applied.has((index, number))
+  @applied.add((index, number))
+  expect (at - @instants.get_or_insert(number, at)).abs() <= 100
+  for other in 0..joints { expect @released.has((other, number)) }
+}
+
+fn Rig.mend_all(edit self) {
+  for link in 0..=joints { @ring.mend_link(link) }
+}
+
+fn Rig.disturb(edit self, edit rng: random.Rng) {
+  link = rng.below(joints + 1)
+  match rng.below(80) {
+    0 | 1 => @ring.break_link(link)
+    2 | 3 => @ring.break_link(link, after: @period - @ring.time % @period + rng.below(8000))
+    4..=9 => @ring.garble(link, End.all[rng.below(2)], frames: rng.between(1, 4))
+    10..=16 => @mend_all()
+    17 => @ring.restart_joint(rng.below(joints))
+    18 => @ring.wait(rng.below(4 * @period))
+    19 => @driver.hold()
+    else => {}
+  }
+}
+
+// Returns how many movements were started.
+fn run_with_faults(seed: Int, cycles: Size) -> Int {
+  var rig = Rig.ready(joints, seed), rng = random.new(seed), witness = Witness {}
+  for cycle in 0..cycles {
+    rig.disturb(edit rng)
+    rig.driver.resume() catch _ {}
+    if rig.driver.state() is :ready and rng.below(2) == 0 {
+      targets = List.filled_by(joints, index => i32(cycle * 10 + index))
+      witness.targets[rig.driver.move_to(targets)] = targets
+    }
+
+    rig.ring.wait_for_tick(rig.period)
+    witness.look_at(rig)
+    was_holding = rig.driver.state() is :holding(_)
+    with Bus = edit rig.ring { rig.driver.cycle() }
+    witness.look_at(rig)
+
+    if rig.driver.wiring is :severed(_, _) { expect rig.driver.state() is :holding(_) }
+    for index, node in rig.ring.nodes {
+      if was_holding and rig.driver.position(index) is not none {
+        expect node.controller.goal is none
+      }
+    }
+  }
+
+  // Whatever happened, the arm works again once the cables are sound.
+  rig.mend_all()
+  rig.run(25)
+  rig.driver.resume()
+  _ = rig.driver.move_to([1, 2, 3, 4])
+  rig.run(10 + cycles / 100 + 1)  // A motor turns 1,000 counts in a cycle.
+  expect rig.positions() == [1, 2, 3, 4]
+  witness.instants.size
+}
+
+test "joints move together, once, and only as confirmed, whatever fails" (seed: Int) {
+  _ = run_with_faults(seed, 300)
+}
+
+test "a long run with faults keeps the rules, and still gets work done" {
+  expect run_with_faults(1, 10_000) > 200
+}
+
+// An adapter that passes on the frames, but rewrites some bytes and gives them a good checksum.
+type Liar { edits: List<(u8, u8)>, trip: Trip? }
+
+Liar is Bus {
+  forward now
+
+  fn exchange(self, end: End, edit bytes: [u8]) -> Bus.exchange {
+    outcome = Bus.exchange(end, edit bytes)
+    for (at, value) in @edits { bytes[at % bytes.size] = value }
+    frame.seal(edit bytes)
+    if @trip is some(trip) { :back(trip) } else { outcome }
+  }
+}
+
+test "no frame or timestamp crashes the driver" (liars: List<Liar>, is_broken: Bool) {
+  var rig = Rig.ready(joints)
+  if is_broken { rig.ring.break_link(2) }
+  for liar in liars {
+    rig.ring.wait(1000)
+    with Bus = edit rig.ring, Bus = liar { rig.driver.cycle() }
+  }
+
+  rig.run(20)
+  rig.driver.resume()
+  expect rig.driver.state() is :ready
+}
+
+test "the driver sends one frame from each end in a cycle" {
+  var rig = Rig.ready(7), tap = Tap {}
+  if each(false, true) { rig.ring.break_link(3) }
+  with Bus = edit rig.ring, Bus = edit tap { rig.driver.cycle() }
+  expect tap.sent == [(:a, 211), (:b, 211)]
+}
+
+type Tap { sent: List<(End, Size)> = [] }
+
+Tap is Bus {
+  forward now
+
+  fn exchange(edit self, end: End, edit bytes: [u8]) -> Bus.exchange {
+    @sent.push((end, bytes.size))
+    Bus.exchange(end, edit bytes)
+  }
+}
