@@ -33,6 +33,20 @@ pub fn Joint.pass(edit self, edit bytes: [u8], side: End, now: Time, position: P
   claim @applied == old @applied
   claim if frame.read_header(old bytes) is none { not result and identical(self, old self) }
 
+  // A hold that reaches a joint stops it, and only a release of its own number arms it.
+  claim if result
+      and frame.read_header(old bytes) is some(sent)
+      and sent.origin == side
+      and sent.order is :hold {
+    @phase is :holding | :tripped
+  }
+
+  claim if @phase is :released and old @phase is not :released {
+    frame.read_order(old bytes) is some(:release(number, _))
+      and number == @accepted.number
+      and @accepted == old @accepted
+  }
+
   header = frame.read_header(bytes) else return false
   slots = frame.slot_count(bytes)
   hops = Int(frame.hops(bytes))
@@ -108,6 +122,9 @@ pub fn Joint.wake_time(self) -> Int? {
 // that it applied.
 pub fn Joint.poll(edit self, now: Time) -> Command? {
   claim never allocates
+  claim (result is not none)
+    == (old @phase is :released and (old self).local_start() <= now < old @silence_limit)
+  claim if now >= old @silence_limit { @goal is none }
   claim if result is some(command) {
     old @phase is :released
       and command == old @accepted

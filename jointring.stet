@@ -5,10 +5,12 @@
 pub module
 
 import ./arm { Arm, News }
-import ./frame { JointCount, Setpoint, Steering }
+import ./frame { JointCount, Report, Setpoint, Steering }
 import ./lane { Lane }
 import ./timing { Timing }
 import ./wiring
+
+must not panic
 
 // A joint stops by itself after this many periods of silence. It rides out one lost cycle.
 const watchdog_periods = 3
@@ -75,6 +77,10 @@ pub unique type Driver {
   arm: Arm,
   timing: Timing,
 }
+  claim @from_a.origin is :a and @from_b.origin is :b
+  claim @from_a.joints == @joint_count and @from_b.joints == @joint_count
+  claim @news.size == @joint_count and @timing.joints == @joint_count
+  claim @arm.statuses.size == @joint_count
 
 // Counts the joints, which also stops them, and allocates all that the driver will ever need.
 pub fn Driver.start(settings: Settings = Settings {}) -> Driver fails StartError uses Bus {
@@ -114,6 +120,40 @@ fn count_from(origin: End) -> wiring.Route {
 
 // Sends one frame from each end, and takes in what they bring back. Call it once in every period.
 pub fn Driver.cycle(edit self) uses Bus {
+  // No frame says "release" unless every joint has confirmed that very number.
+  claim before Bus.exchange(_, bytes) {
+    if frame.read_order(bytes) is some(:release(number, _)) {
+      every status in old @arm.statuses { status.confirms(number) }
+    }
+  }
+
+  // Once any joint is unreachable, the frames from both ends say "hold", until a resume.
+  claim before Bus.exchange(_, bytes) {
+    if old @arm.state is :holding(_)
+        or (old @arm.statuses).any(status => status.contact is :unreachable) {
+      frame.read_order(bytes) == :hold
+    }
+  }
+
+  claim if old @arm.state is :holding(_) or @wiring is :severed(_, _) { @arm.state is :holding(_) }
+
+  // What the driver believes of each joint comes from that joint's slot in the frames.
+  claim every joint in 0..@joint_count {
+    @news[joint].report == answer(@wiring, @from_a, @from_b, joint)
+      and arm.reflects(
+        @arm.statuses[joint],
+        (old @arm.statuses)[joint],
+        @news[joint],
+        @wiring is :severed(_, _),
+      )
+  }
+
+  // One frame goes from each end, and its size depends only on the number of joints.
+  claim Bus.exchange.calls.size == 2
+  claim before Bus.exchange(end, bytes) {
+    (end is :a) == (Bus.exchange.calls.size == 0) and bytes.size == 36 + 25 * old @joint_count
+  }
+
   time = Bus.now()
   order = @arm.next_order(start: time + lead_periods * @settings.period_ns)
   watchdog = u32(watchdog_periods * @settings.period_ns)
@@ -123,14 +163,25 @@ pub fn Driver.cycle(edit self) uses Bus {
   @wiring = wiring.locate(@joint_count, @from_a.route, @from_b.route)
   @timing.measure(@wiring, @from_a, @from_b)
   for joint in 0..@joint_count {
-    latest = @from_b.report(joint) else @from_a.report(joint)
-    @news[joint] = News {
-      report: if @wiring is :wrong_count { none } else { latest },
-      is_aligned: @timing.is_aligned(joint, time),
+    invariant every done in 0..joint {
+      @news[done].report == answer(@wiring, @from_a, @from_b, done)
     }
+
+    report = answer(@wiring, @from_a, @from_b, joint)
+    @news[joint] = News { report, is_aligned: @timing.is_aligned(joint, time) }
   }
 
   @arm.update(@news, is_severed: @wiring is :severed(_, _))
+  prove if @wiring is :severed(first, _) {
+    @news[first].report is none and @arm.statuses[first].contact is :unreachable
+  }
+}
+
+// A joint's report in this cycle. End b's frame went second, so it has the newer one.
+fn answer(cables: Wiring, from_a: Lane, from_b: Lane, joint: Size) -> Report? {
+  require joint < from_a.joints, joint < from_b.joints
+
+  if cables is :wrong_count { none } else { from_b.report(joint) else from_a.report(joint) }
 }
 
 fn setpoint(commanded: Arm, measured: Timing, joint: Size) -> Setpoint {

@@ -8,7 +8,7 @@ pub type Lane {
   pub readonly origin: End,
   pub readonly route: Route = :lost,
   pub readonly trip: Trip = Trip { sent: 0, received: 0 },
-  joints: JointCount,
+  pub readonly joints: JointCount,
   bytes: List<u8>,
 } where bytes.size == frame.size_for(joints)
 

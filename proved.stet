@@ -2,6 +2,7 @@
 
 import ./frame { End, Position, Time }
 import ./joint { Joint }
+import ./jointring { Bus, Driver, Trip }
 
 pub type Event = arrival(List<u8>, End, Time, Position) | tick(Time)
 
@@ -26,4 +27,25 @@ pub fn commands_applied(edit controller: Joint, events: [Event]) -> List<u64> {
   }
 
   numbers
+}
+
+// An adapter that doesn't allocate. The compiler can't know that of one that it hasn't seen.
+type Adapter { trip: Trip }
+
+Adapter is Bus {
+  fn now(self) -> Time { @trip.sent }
+
+  fn exchange(self, _end: End, edit _bytes: [u8]) -> Bus.exchange { :back(@trip) }
+}
+
+// Once it has started, the driver never touches the heap, and each call comes to an end.
+pub fn drive(edit driver: Driver, trip: Trip, targets: [Position]) {
+  claim never allocates
+  claim never frees
+  claim terminates
+
+  driver.resume() catch _ {}
+  _ = driver.move_to(targets) catch _ {}
+  with Bus = (Adapter { trip }) { driver.cycle() }
+  driver.hold()
 }

@@ -48,6 +48,10 @@ pub fn Timing.delay(self, link: Size) -> Delay? {
 }
 
 pub fn Timing.measure(edit self, cables: Wiring, from_a: Lane, from_b: Lane) {
+  require from_a.joints == @joints, from_b.joints == @joints
+  require cables == wiring.locate(@joints, from_a.route, from_b.route)
+  claim @joints == old @joints
+
   match cables {
     :whole => @measure_whole(from_a, from_b)
     :broken(_) | :severed(_, _) | :unknown => {
@@ -63,6 +67,8 @@ pub fn Timing.measure(edit self, cables: Wiring, from_a: Lane, from_b: Lane) {
 }
 
 fn Timing.measure_whole(edit self, from_a: Lane, from_b: Lane) {
+  require from_a.joints == @joints, from_b.joints == @joints
+
   round_trip = Trip { sent: from_a.trip.sent, received: from_b.trip.received }
   var previous = 0
   for joint in 0..@joints {
@@ -79,6 +85,8 @@ fn Timing.measure_whole(edit self, from_a: Lane, from_b: Lane) {
 }
 
 fn Timing.measure_turned(edit self, lane: Lane) {
+  require lane.joints == @joints, wiring.fits(@joints, lane.route)
+
   :turned(reached) = lane.route else return
   var previous = 0
   for hop in 0..Int(reached) {
@@ -110,6 +118,8 @@ fn Timing.measure_joint(edit self, joint: Size, trip: Trip, stamp: Time, gap: In
 // When only one frame gets through, the delays that are already known stand in for the other, as
 // long as they still add up to its trip.
 fn Timing.measure_one_way(edit self, lane: Lane) {
+  require lane.joints == @joints
+
   if lane.route is not :through(_) { return }
   var expected = 0
   for delay in @delays { expected += delay else return }

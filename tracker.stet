@@ -59,7 +59,7 @@ fn Tracker.refined(self, time: Time, error: Int, period: Period) -> Steering? {
 }
 
 fn rounded_quotient(dividend: i128, divisor: i128) -> i128 {
-  require divisor > 0
+  require -(1 << 100) < dividend < 1 << 100, 0 < divisor < 1 << 100
 
   (if dividend < 0 { dividend - divisor / 2 } else { dividend + divisor / 2 }) / divisor
 }

@@ -46,7 +46,8 @@ pub fn locate(joints: JointCount, from_a: Route, from_b: Route) -> Wiring {
   }
 }
 
-fn fits(joints: JointCount, route: Route) -> Bool {
+// Whether a frame can go that way in a ring of this many joints.
+pub fn fits(joints: JointCount, route: Route) -> Bool {
   match route {
     :through(count) => count == joints
     :turned(count) => count <= joints
