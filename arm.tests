@@ -150,3 +150,15 @@ test "command numbers never start over" {
   arm.resume()
   expect arm.move_to([1]) fails :out_of_numbers
 }
+
+test "the largest ring moves together, whole or broken" {
+  var rig = Rig.ready(frame.max_joints)
+  if each(false, true) { rig.ring.break_link(100) }
+  targets = List.filled_by(frame.max_joints, joint => i32(joint))
+  _ = rig.driver.move_to(targets)
+  rig.run(10)
+  expect rig.positions() == targets
+  for node in rig.ring.nodes {
+    expect node.starts == 1 and node.started_at is some(at) and (at - 19_000_000).abs() <= 100
+  }
+}
