@@ -9,7 +9,17 @@
 1. The arm is never told to move until every joint has confirmed the same command number.
 2. No joint applies a command twice, whichever directions its frames come from.
 3. If any joint is unreachable, every joint that can be reached is told to hold, until the operator resumes.
-4. All joints start a movement at the same instant, to within the clock tolerance.
+4. All joints start a movement at the same instant, each to within the clock tolerance.
 5. One broken cable is located, and doesn't stop the arm.
 6. A cycle sends one frame in each direction, and allocates nothing.
 7. A damaged frame never moves a joint, and never crashes a joint or the driver.
+
+## Other rules
+- A hold goes out in the cycle after the one that found the fault, since a cycle has only one frame for each direction.
+- A hold keeps its first reason. It drops any command that hasn't started, and that number isn't used again.
+- `ready` means that every joint has started the last command, and not that it has arrived. A new command replaces the target of a joint that's still moving.
+- A new driver goes on from the highest command number that the joints remember.
+- A joint that's switched on, or has stopped by itself, takes no command until it has been told to hold.
+- A clock that hasn't been measured for nine periods isn't aligned. While one direction is lost, the known delays are used, as long as they add up to the other frame's trip.
+- If the ring gains or loses a joint, its frames count as lost, and it takes a new `Driver.start` to use it.
+- Times are nanoseconds below 2^60, which is 36 years, so an adapter should count from its own start and not from 1970.
