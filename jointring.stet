@@ -5,12 +5,14 @@
 pub module
 
 import ./arm { Arm, News }
-import ./frame { JointCount, Report, Setpoint, Steering }
+import ./frame { JointCount, Report, Setpoint }
 import ./lane { Lane }
 import ./timing { Timing }
 import ./wiring
 
-must not panic
+// `must not panic` would bind each user's adapter too. proved.stet rules out the driver's own
+// panics.
+must only panic explicitly
 
 // A joint stops by itself after this many periods of silence. It rides out one lost cycle.
 const watchdog_periods = 3
@@ -114,7 +116,7 @@ pub fn Driver.start(settings: Settings = Settings {}) -> Driver fails StartError
 // A frame with no slots only collects a hop from each joint.
 fn count_from(origin: End) -> wiring.Route {
   var lane = Lane.new(origin, 0)
-  lane.send(:hold, Bus.now(), 0, _ => Setpoint { target: 0, steering: Steering {} })
+  lane.send(:hold, Bus.now(), 0)
   lane.route
 }
 
@@ -154,11 +156,17 @@ pub fn Driver.cycle(edit self) uses Bus {
     (end is :a) == (Bus.exchange.calls.size == 0) and bytes.size == 36 + 25 * old @joint_count
   }
 
+  for joint in 0..@joint_count {
+    setpoint = Setpoint { target: @arm.targets[joint], steering: @timing.clocks[joint].steering }
+    @from_a.load(joint, setpoint)
+    @from_b.load(joint, setpoint)
+  }
+
   time = Bus.now()
   order = @arm.next_order(start: time + lead_periods * @settings.period_ns)
   watchdog = u32(watchdog_periods * @settings.period_ns)
-  @from_a.send(order, time, watchdog, joint => setpoint(@arm, @timing, joint))
-  @from_b.send(order, time, watchdog, joint => setpoint(@arm, @timing, joint))
+  @from_a.send(order, time, watchdog)
+  @from_b.send(order, time, watchdog)
 
   @wiring = wiring.locate(@joint_count, @from_a.route, @from_b.route)
   @timing.measure(@wiring, @from_a, @from_b)
@@ -182,12 +190,6 @@ fn answer(cables: Wiring, from_a: Lane, from_b: Lane, joint: Size) -> Report? {
   require joint < from_a.joints, joint < from_b.joints
 
   if cables is :wrong_count { none } else { from_b.report(joint) else from_a.report(joint) }
-}
-
-fn setpoint(commanded: Arm, measured: Timing, joint: Size) -> Setpoint {
-  require joint < commanded.targets.size, joint < measured.joints
-
-  Setpoint { target: commanded.targets[joint], steering: measured.clocks[joint].steering }
 }
 
 pub fn Driver.state(self) -> State { @arm.state }

@@ -16,18 +16,15 @@ pub fn Lane.new(origin: End, joints: JointCount) -> Lane {
   Lane { origin, joints, bytes: List.filled(frame.size_for(joints), u8(0)) }
 }
 
-pub fn Lane.send(
-  edit self,
-  order: Order,
-  time: Time,
-  watchdog: u32,
-  setpoint_for: fn(Size) -> Setpoint,
-) {
-  header = Header { order, origin: @origin, time, watchdog }
-  for joint in 0..@joints {
-    frame.write_setpoint(edit @bytes, joint, setpoint_for(joint))
-  }
+// Fills a joint's slot for the next trip, which overwrites its report from the last one.
+pub fn Lane.load(edit self, joint: Size, setpoint: Setpoint) {
+  require joint < @joints
 
+  frame.write_setpoint(edit @bytes, joint, setpoint)
+}
+
+pub fn Lane.send(edit self, order: Order, time: Time, watchdog: u32) {
+  header = Header { order, origin: @origin, time, watchdog }
   frame.write_header(edit @bytes, header)
   frame.seal(edit @bytes)
 

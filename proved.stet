@@ -2,7 +2,7 @@
 
 import ./frame { End, Position, Time }
 import ./joint { Joint }
-import ./jointring { Bus, Driver, Trip }
+import ./jointring { Bus, Driver }
 
 pub type Event = arrival(List<u8>, End, Time, Position) | tick(Time)
 
@@ -29,23 +29,28 @@ pub fn commands_applied(edit controller: Joint, events: [Event]) -> List<u64> {
   numbers
 }
 
-// An adapter that doesn't allocate. The compiler can't know that of one that it hasn't seen.
-type Adapter { trip: Trip }
+// An adapter that may answer anything at each end, but doesn't itself allocate or panic.
+pub data Adapter { time: Time, outcomes: [Bus.exchange; 2], replies: [List<u8>; 2] }
 
 Adapter is Bus {
-  fn now(self) -> Time { @trip.sent }
+  fn now(self) -> Time { @time }
 
-  fn exchange(self, _end: End, edit _bytes: [u8]) -> Bus.exchange { :back(@trip) }
+  fn exchange(self, end: End, edit bytes: [u8]) -> Bus.exchange {
+    reply = @replies[Int(end)]
+    if reply.size == bytes.size { bytes.copy_from(reply) }
+    @outcomes[Int(end)]
+  }
 }
 
-// Once it has started, the driver never touches the heap, and each call comes to an end.
-pub fn drive(edit driver: Driver, trip: Trip, targets: [Position]) {
+// Once it has started, the driver never panics or touches the heap, and each call comes to an end.
+pub fn drive(edit driver: Driver, adapter: Adapter, targets: [Position]) {
+  claim never panics
   claim never allocates
   claim never frees
   claim terminates
 
   driver.resume() catch _ {}
   _ = driver.move_to(targets) catch _ {}
-  with Bus = (Adapter { trip }) { driver.cycle() }
+  with Bus = adapter { driver.cycle() }
   driver.hold()
 }
