@@ -30,7 +30,8 @@ pub fn Joint.new() -> Joint { Joint {} }
 // the cable there is broken, pass it here again as if it had come back by that cable.
 pub fn Joint.pass(edit self, edit bytes: [u8], side: End, now: Time, position: Position) -> Bool {
   claim never allocates
-  claim @applied == old @applied
+  claim @applied == old @applied and (@goal == old @goal or @goal is none)
+  claim if @phase is :released { @accepted == old @accepted }
   claim if frame.read_header(old bytes) is none { not result and identical(self, old self) }
 
   // A hold that reaches a joint stops it, and only a release of its own number arms it.
@@ -124,6 +125,7 @@ pub fn Joint.poll(edit self, now: Time) -> Command? {
   claim never allocates
   claim (result is not none)
     == (old @phase is :released and (old self).local_start() <= now < old @silence_limit)
+  claim @accepted == old @accepted and (@phase is not :released or old @phase is :released)
   claim if now >= old @silence_limit { @goal is none }
   claim if result is some(command) {
     old @phase is :released

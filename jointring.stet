@@ -125,7 +125,9 @@ pub fn Driver.cycle(edit self) uses Bus {
   // No frame says "release" unless every joint has confirmed that very number.
   claim before Bus.exchange(_, bytes) {
     if frame.read_order(bytes) is some(:release(number, _)) {
-      every status in old @arm.statuses { status.confirms(number) }
+      every status in old @arm.statuses {
+        status.command == number and status.phase is :staged | :released | :started
+      }
     }
   }
 
@@ -137,6 +139,7 @@ pub fn Driver.cycle(edit self) uses Bus {
     }
   }
 
+  claim @wiring == wiring.locate(@joint_count, @from_a.route, @from_b.route)
   claim if old @arm.state is :holding(_) or @wiring is :severed(_, _) { @arm.state is :holding(_) }
 
   // What the driver believes of each joint comes from that joint's slot in the frames.
