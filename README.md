@@ -52,7 +52,7 @@ For hardware, provide the `Bus` port yourself: a clock, and a call that sends a 
 - **Movements.** A command is staged, confirmed by every joint, and then released for an instant seven periods ahead. That leaves time to cancel it everywhere if one joint misses the release. So a new command can be given every nine or ten cycles.
 - **Holds.** The arm holds if a joint is unreachable, has stopped by itself, answers wrongly or loses its clock. A joint that hears nothing for three periods stops by itself. NOTES.md has the one case in which joints can't all act alike.
 
-The driver's share of a cycle was measured at about 0.7 µs for 7 joints and 14 µs for 254. To measure it, build bench/main.stet with `stet build` and run it.
+The driver's share of a cycle was measured at about 0.6 µs for 7 joints and 10 µs for 254. To measure it, build bench/main.stet with `stet build` and run it.
 
 ## What's proved
 - A cycle sends a release only if every joint's latest report confirms that command number. A new command's number is higher than any that the joints last reported.
