@@ -157,6 +157,9 @@ pub fn Arm.next_order(edit self, start: StartTime) -> Order {
   }
 
   claim if old @state is :released(number, at) { result == :release(number, at) }
+  claim if result is :release(number, at) {
+    @state == :released(number, at) and (old @state is :released(_, _) or at == start)
+  }
 
   if @state is :staging(number) and @statuses.all(status => status.confirms(number)) {
     @state = :released(number, start)

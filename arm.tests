@@ -1,3 +1,4 @@
+import ./jointring { Settings }
 import ./rig { Rig }
 import ./simulation { Ring }
 
@@ -18,6 +19,31 @@ test "all joints start at the released instant, with any one cable broken or non
   }
 
   expect [0, 1, 2].map(joint => rig.driver.position(joint)) == [100, -200, 300]
+}
+
+const periods = [100_000, 1_000_000, 7_000_000, 1_000_000_000]
+
+test "a movement starts seven periods after its release, whatever the period" {
+  period_ns = each(periods)
+  var rig = Rig.ready(3, settings: Settings { period_ns })
+  _ = rig.driver.move_to([1, 2, 3])
+  rig.run(2)
+  expect rig.driver.state() == :released(1, 19 * period_ns)
+  rig.run(8)
+  for node in rig.ring.nodes {
+    expect node.started_at is some(at) and (at - 19 * period_ns).abs() <= 50
+  }
+}
+
+test "a joint stops by itself after three periods of silence, whatever the period" {
+  period_ns = each(periods)
+  var rig = Rig.ready(3, settings: Settings { period_ns })
+  _ = rig.driver.move_to([1, 2, 3])
+  rig.run(10)
+  rig.ring.wait(period_ns * 29 / 10)
+  expect rig.phases() == [:started, :started, :started]
+  rig.ring.wait(period_ns * 2 / 10)
+  expect rig.phases() == [:tripped, :tripped, :tripped]
 }
 
 test "a command isn't released while one joint hasn't confirmed it" {
@@ -66,11 +92,12 @@ test "when a joint is cut off, the others are held in the next cycle, and it sto
 }
 
 test "if one joint misses the release, no joint starts, even if the hold is lost too" {
-  var rig = Rig.ready(3)
+  period_ns = each(periods)
+  var rig = Rig.ready(3, settings: Settings { period_ns })
   rig.ring.break_link(2)
   _ = rig.driver.move_to([1, 2, 3])
   rig.run()
-  rig.period = each(1_000_000, 2_900_000)
+  rig.period = each(period_ns, period_ns * 29 / 10)
   rig.ring.garble(3, :a, frames: 100)
   rig.run(2)
   expect rig.ring.nodes.map(node => node.controller.phase)[..2] == [:released, :released]

@@ -86,6 +86,8 @@ pub unique type Driver {
 
 // Counts the joints, which also stops them, and allocates all that the driver will ever need.
 pub fn Driver.start(settings: Settings = Settings {}) -> Driver fails StartError uses Bus {
+  claim if succeeds { result.settings == settings }
+
   from_a = count_from(:a)
   from_b = count_from(:b)
   found = match (from_a, from_b) {
@@ -137,6 +139,23 @@ pub fn Driver.cycle(edit self) uses Bus {
         or (old @arm.statuses).any(status => status.contact is :unreachable) {
       frame.read_order(bytes) == :hold
     }
+  }
+
+  // Each frame is sound, and sets the watchdogs to three periods. A movement starts seven periods
+  // after the cycle that first releases it, and later frames repeat that instant.
+  claim @settings == old @settings
+  claim before Bus.exchange(end, bytes) {
+    frame.read_header(bytes) is some(header)
+      and header.origin == end
+      and (last Bus.now returned now and header.time == now)
+      and header.watchdog == 3 * old @settings.period_ns
+      and if header.order is :release(_, start) {
+        if old @arm.state is :released(_, instant) {
+          start == instant
+        } else {
+          start == header.time + 7 * old @settings.period_ns
+        }
+      }
   }
 
   claim @wiring == wiring.locate(@joint_count, @from_a.route, @from_b.route)

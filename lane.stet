@@ -24,6 +24,10 @@ pub fn Lane.load(edit self, joint: Size, setpoint: Setpoint) {
 }
 
 pub fn Lane.send(edit self, order: Order, time: Time, watchdog: u32) {
+  claim before Bus.exchange(end, bytes) {
+    end == old @origin and frame.read_header(bytes) == Header { order, origin: end, time, watchdog }
+  }
+
   header = Header { order, origin: @origin, time, watchdog }
   frame.write_header(edit @bytes, header)
   frame.seal(edit @bytes)

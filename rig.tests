@@ -1,5 +1,6 @@
 // A driver that's plugged into a simulated ring, for the other tests to use.
 
+import ./frame { Phase }
 import ./jointring { Bus, Driver, Settings }
 import ./simulation { Ring }
 
@@ -19,8 +20,8 @@ pub fn Rig.run(edit self, cycles: Size = 1) {
 }
 
 // A rig whose clocks have settled, and whose arm is ready to move.
-pub fn Rig.ready(joints: Size, seed: Int = 0) -> Rig {
-  var rig = Rig.new(Ring.typical(joints, seed))
+pub fn Rig.ready(joints: Size, seed: Int = 0, settings: Settings = Settings {}) -> Rig {
+  var rig = Rig.new(Ring.typical(joints, seed), settings)
   rig.run(10)
   rig.driver.resume()
   rig
@@ -29,3 +30,5 @@ pub fn Rig.ready(joints: Size, seed: Int = 0) -> Rig {
 pub fn Rig.positions(self) -> List<i32> { @ring.nodes.map(node => node.position) }
 
 pub fn Rig.starts(self) -> List<Size> { @ring.nodes.map(node => node.starts) }
+
+pub fn Rig.phases(self) -> List<Phase> { @ring.nodes.map(node => node.controller.phase) }
