@@ -82,9 +82,9 @@ pub type Arm {
     every status in @statuses { status.confirms(number) }
   }
 
-  // While any joint is unreachable, the arm holds.
+  // While any joint is unreachable, or its clock isn't aligned, the arm holds.
   claim if @state is not :holding(_) {
-    every status in @statuses { status.contact is not :unreachable }
+    every status in @statuses { status.contact is not :unreachable and status.is_aligned }
   }
 
 pub fn Arm.new(joints: JointCount) -> Arm {
@@ -200,6 +200,7 @@ pub fn Arm.update(edit self, news: [News], is_severed: Bool) {
 
 // Only a joint's own report changes what it confirms, and silence soon makes it unreachable.
 pub spec fn reflects(status: Status, earlier: Status, news: News, is_severed: Bool) -> Bool {
+  if status.is_aligned != news.is_aligned { return false }
   if news.report is some(report) {
     status.contact is :answered
       and status.phase == report.phase

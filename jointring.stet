@@ -82,7 +82,14 @@ pub unique type Driver {
   claim @from_a.origin is :a and @from_b.origin is :b
   claim @from_a.joints == @joint_count and @from_b.joints == @joint_count
   claim @news.size == @joint_count and @timing.joints == @joint_count
-  claim @arm.statuses.size == @joint_count
+  claim @arm.statuses.size == @joint_count and @timing.settings == @settings
+
+  // A joint counts as aligned, as it must for the arm to move, only if its clock was within the
+  // tolerance when it was last measured.
+  claim every joint in 0..@joint_count {
+    @arm.statuses[joint].is_aligned == @news[joint].is_aligned
+      and if @news[joint].is_aligned { @timing.clocks[joint].is_within(@settings.tolerance_ns) }
+  }
 
 // Counts the joints, which also stops them, and allocates all that the driver will ever need.
 pub fn Driver.start(settings: Settings = Settings {}) -> Driver fails StartError uses Bus {
@@ -195,6 +202,7 @@ pub fn Driver.cycle(edit self) uses Bus {
   for joint in 0..@joint_count {
     invariant every done in 0..joint {
       @news[done].report == answer(@wiring, @from_a, @from_b, done)
+        and @news[done].is_aligned == @timing.is_aligned(done, time)
     }
 
     report = answer(@wiring, @from_a, @from_b, joint)
@@ -252,6 +260,10 @@ pub fn Driver.clock_error_ns(self, joint: Size) -> Int? {
 // Whether a joint's clock has settled within the tolerance, and has been measured lately.
 pub fn Driver.is_aligned(self, joint: Size) -> Bool {
   require joint < @joint_count
+  claim if @state() is not :holding(_) { result }
+  claim if result {
+    @clock_error_ns(joint) is some(error) and error.abs() <= @settings.tolerance_ns
+  }
 
   @news[joint].is_aligned
 }

@@ -26,8 +26,11 @@ pub type Timing {
   pub readonly joints: JointCount,
   pub readonly clocks: List<Tracker>,
   delays: List<Delay?>,
-  settings: Settings,
+  pub readonly settings: Settings,
 } where clocks.size == joints and delays.size == joints + 1
+  claim every clock in @clocks {
+    if clock.is_settled() { clock.is_within(@settings.tolerance_ns) }
+  }
 
 pub fn Timing.new(joints: JointCount, settings: Settings) -> Timing {
   clocks = List.filled(joints, Tracker.new())
@@ -36,6 +39,10 @@ pub fn Timing.new(joints: JointCount, settings: Settings) -> Timing {
 
 pub fn Timing.is_aligned(self, joint: Size, now: Time) -> Bool {
   require joint < @joints
+  claim if result {
+    @clocks[joint].is_within(@settings.tolerance_ns)
+      and now - @clocks[joint].steering.time <= 9 * @settings.period_ns
+  }
 
   clock = @clocks[joint]
   clock.is_settled() and now - clock.steering.time <= max_unmeasured_periods * @settings.period_ns
@@ -50,7 +57,7 @@ pub fn Timing.delay(self, link: Size) -> Delay? {
 pub fn Timing.measure(edit self, cables: Wiring, from_a: Lane, from_b: Lane) {
   require from_a.joints == @joints, from_b.joints == @joints
   require cables == wiring.locate(@joints, from_a.route, from_b.route)
-  claim @joints == old @joints
+  claim @joints == old @joints and @settings == old @settings
 
   match cables {
     :whole => @measure_whole(from_a, from_b)

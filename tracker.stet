@@ -24,8 +24,17 @@ pub fn Tracker.new() -> Tracker { Tracker {} }
 
 pub fn Tracker.is_settled(self) -> Bool { @samples >= samples_to_trust }
 
+pub spec fn Tracker.is_within(self, tolerance: u32) -> Bool {
+  @error is some(error) and -Int(tolerance) <= error <= tolerance
+}
+
 // Takes in that the joint's counter was `offset` ahead of the driver's clock at `time`.
 pub fn Tracker.observe(edit self, time: Time, offset: Offset, settings: Settings) {
+  claim @steering.time == time
+  claim if @is_settled() {
+    @error == offset - (old @steering).offset_at(time) and @is_within(settings.tolerance_ns)
+  }
+
   error = offset - @steering.offset_at(time)
   @error = if @samples > 0 { error } else { none }
 

@@ -62,6 +62,62 @@ test "a clock that jumps isn't trusted until it has settled again" {
   rig.expect_aligned(within: 25)
 }
 
+test "a sample is trusted up to the tolerance in the settings, and no further" {
+  settings = Settings { tolerance_ns: each(u32(0), 50, 500, 20_000) }
+  beyond = each(0, 1)
+  error = each(-1, 1) * (Int(settings.tolerance_ns) + beyond)
+  var tracker = Tracker.new()
+  for cycle in 0..20 { tracker.observe(cycle * 1_000_000, 70_000, settings) }
+  tracker.observe(20_000_000, 70_000 + error, settings)
+  expect tracker.error == error and tracker.is_settled() == (beyond == 0)
+}
+
+// Its clocks have settled and don't drift, and its arm is ready.
+fn quiet_rig(settings: Settings) -> Rig {
+  var rig = Rig.new(Ring.new([Crystal {}, Crystal {}], [500, 500, 500]), settings)
+  rig.run(20)
+  rig.driver.resume()
+  rig
+}
+
+test "the arm holds when a clock leaves the tolerance in the settings" {
+  tolerance_ns = each(u32(50), 500, 20_000)
+  percent = each(-110, -90, 90, 110)
+  var rig = quiet_rig(Settings { tolerance_ns })
+  match each(0..3) {
+    0 => {}
+    1 => rig.ring.break_link(each(0..=2))
+    else => rig.ring.garble(0, :a)
+  }
+
+  // Each 1,000 parts per billion add a nanosecond by the next cycle.
+  rig.ring.set_drift(1, 1000 * Int(tolerance_ns) * percent / 100)
+  rig.run()
+  expect rig.driver.state() == if percent.abs() < 100 { :ready } else { :holding(:misaligned(1)) }
+}
+
+test "with one direction lost, the delays must add up to within the tolerance in the settings" {
+  tolerance_ns = each(u32(50), 400, 20_000)
+  change = each(-1, 1) * (Int(tolerance_ns) + each(0, 1))
+  var rig = quiet_rig(Settings { tolerance_ns })
+  rig.ring.mend_link(2, 30_000)
+  rig.run()
+  rig.ring.mend_link(2, 30_000 + change)
+  rig.ring.garble(0, :a, frames: 100)
+  rig.run(12)
+  expect rig.driver.is_aligned(0) == (change.abs() <= tolerance_ns)
+}
+
+test "a clock is trusted for nine periods without a measurement, whatever the period" {
+  var rig = quiet_rig(Settings { period_ns: each(100_000, 1_000_000, 7_000_000) })
+  rig.ring.mend_link(2, 5000)
+  rig.ring.garble(0, :a, frames: 100)
+  rig.run(9)
+  expect rig.driver.state() is :ready
+  rig.run()
+  expect rig.driver.state() == :holding(:misaligned(0))
+}
+
 test "the known delays keep clocks aligned while one direction is lost" {
   var rig = settled_rig()
   rig.ring.garble(4, each(frame.End.all), frames: 100)
