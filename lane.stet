@@ -28,6 +28,21 @@ pub fn Lane.send(edit self, order: Order, time: Time, watchdog: u32) {
     end == old @origin and frame.read_header(bytes) == Header { order, origin: end, time, watchdog }
   }
 
+  // A frame only counts if it comes back sound, with the header that it left with. It was turned
+  // back only if it passed each of its joints twice, and went through only if it passed none twice.
+  claim every Bus.exchange(end, bytes) returned outcome {
+    is_ours = frame.read_header(bytes) == Header { order, origin: end, time, watchdog }
+    match outcome {
+      :no_link => @route == :turned(0)
+      :lost => @route is :lost
+      :back(trip) => @trip == trip and @bytes == bytes and match @route {
+        :through(count) => is_ours and bytes[2] == count and bytes[3] == 0
+        :turned(count) => is_ours and bytes[2] == count and bytes[3] == count and count > 0
+        :lost => not is_ours or bytes[3] != 0 and bytes[3] != bytes[2]
+      }
+    }
+  }
+
   header = Header { order, origin: @origin, time, watchdog }
   frame.write_header(edit @bytes, header)
   frame.seal(edit @bytes)
@@ -53,6 +68,13 @@ fn route_of(bytes: [u8], sent: Header) -> Route {
 // What a joint wrote in the last frame, or none if the frame didn't reach it and come back.
 pub fn Lane.report(self, joint: Size) -> Report? {
   require joint < @joints
+  claim result
+    == if @route is :through(count) | :turned(count)
+        and (if @origin is :a { joint < count } else { joint >= @joints - count }) {
+          frame.read_report(@bytes, joint)
+        } else {
+          none
+        }
 
   reached = match @route {
     :through(count) | :turned(count) => Int(count)

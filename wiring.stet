@@ -20,6 +20,8 @@ pub type Wiring =
   | unknown
 
 pub fn locate(joints: JointCount, from_a: Route, from_b: Route) -> Wiring {
+  claim (result is :whole)
+    == (from_a is :through(one_way) and one_way == joints and from_b == from_a)
   claim if from_a is :turned(near_a) and from_b is :turned(near_b) {
     (result is :broken(link) and link == near_a) == (Int(near_a) + near_b == joints)
       and (result is :severed(first, last) and first == near_a and last == joints - near_b)

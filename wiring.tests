@@ -1,4 +1,4 @@
-import ./jointring { Bus, Settings }
+import ./jointring { Bus, Driver, Settings }
 import ./rig { Rig }
 import ./simulation { Ring }
 
@@ -86,4 +86,45 @@ test "a frame from an earlier cycle counts as lost" {
     with Bus = edit rig.ring, Bus = edit lagging { rig.driver.cycle() }
     expect (rig.driver.position(0) is none) == (cycle == 1)
   }
+}
+
+// An adapter that gives the frame from one end other counts, and a good checksum.
+type Miscounting { end: frame.End, hops: u8, returns: u8 }
+
+Miscounting is Bus {
+  forward now
+
+  fn exchange(self, end: frame.End, edit bytes: [u8]) -> Bus.exchange {
+    outcome = Bus.exchange(end, edit bytes)
+    if end == @end {
+      bytes[2] = @hops
+      bytes[3] = @returns
+      frame.seal(edit bytes)
+    }
+
+    outcome
+  }
+}
+
+test "a frame whose returns don't match its hops counts as lost, and locates no break" {
+  var rig = Rig.new(Ring.typical(4))
+  rig.ring.break_link(2)
+  adapter = Miscounting {
+    end: each(frame.End.all),
+    hops: each(u8(0), 1, 2, 3),
+    returns: each(u8(1), 2, 3, 255),
+  }
+
+  if adapter.returns == adapter.hops { return }
+  with Bus = edit rig.ring, Bus = adapter { rig.driver.cycle() }
+  expect rig.driver.wiring is :unknown
+  for joint in 0..4 {
+    expect (rig.driver.position(joint) is none) == ((joint < 2) == (adapter.end is :a))
+  }
+}
+
+test "a ring isn't started if its two ends count differently" {
+  var ring = Ring.typical(4)
+  adapter = Miscounting { end: each(frame.End.all), hops: each(u8(3), 5), returns: 0 }
+  with Bus = edit ring, Bus = adapter { expect Driver.start() fails :no_answer }
 }
