@@ -2,14 +2,18 @@
 
 ## Open questions
 - **Is a joint unreachable as soon as one frame is lost?** A cable that snaps under a frame loses that frame, and the spec wants commands to go on after a break. So a joint counts as unreachable at once if the frames from both ends came back without it, and otherwise when it has missed two cycles in a row.
-- **What if joints are cut off just before the instant of a released movement?** No protocol can make both sides of a cut agree. The cut-off joints may start while the others hold, until their watchdogs stop them, three periods after the last frame that they heard.
+- **What if something fails just before the instant of a released movement?** The spec wants all joints to act at once, but news of a fault takes time, and no protocol can make both sides of a cut agree. So some joints may start without the others, and are then stopped. Rule 4 says when.
+- **How fast can a crystal's drift change?** The spec doesn't say. The clocks are filtered to average out jitter, so a sudden change can put a start outside the tolerance, as rule 4 says. If the real crystals can do that, the period has to be shorter.
 - **Should a whole ring be driven from one end only?** Here both ends send in every cycle, so that a break costs no time and every cycle measures the delays anew.
 
 ## Rules that must always hold
 1. The arm is never told to move until every joint has confirmed the same command number.
 2. No joint applies a command twice, whichever directions its frames come from.
 3. If any joint is unreachable, every joint that can be reached is told to hold, until the operator resumes.
-4. All joints start a movement at the same instant, each to within the clock tolerance.
+4. All joints start a movement at the same instant, each to within the clock tolerance, or none does. That takes cycles that are on time, and it stops at these limits:
+   - **A late fault.** A joint that misses the release, or that restarts or is cut off five periods or more before the instant, cancels the movement everywhere, whatever frames are lost. So does a hold that's asked for three periods or more before it. After that, some joints may start without the others. If no frame is lost, that takes a restart in the last two periods, a cut in the last three, or a hold whose frames are under way at the instant. The arm then holds, and every joint has stopped within five periods of the instant.
+   - **A jump in a crystal's drift.** It shifts that joint's start by up to four times what it adds in a period, and the arm may hold too late to cancel that, or not at all. So the default settings allow a jump of 120 parts per million. If the clock also goes unmeasured for nine periods, it's twelve times, and 40 parts per million.
+   - **A delay that can't be measured.** A link has to be as fast in both directions. And while one direction is lost, a change in a link's delay that's within the tolerance passes for a change in the clocks, and shifts starts by up to a quarter more than its size.
 5. One broken cable is located, and doesn't stop the arm.
 6. A cycle sends one frame in each direction, and allocates nothing.
 7. A damaged frame never moves a joint, and never crashes a joint or the driver.

@@ -50,7 +50,8 @@ For hardware, provide the `Bus` port yourself: a clock, and a call that sends a 
 - **Frames.** A frame is 36 bytes, and 25 more for each of up to 254 joints. Each joint takes its target and clock setting from its slot, and leaves its position, its command number and a timestamp. A joint next to a broken cable turns the frame back, so the two hop counts locate the break.
 - **Clocks.** Each joint sees a frame go out and a frame come back in every cycle, which gives both its distance and its clock's offset. That assumes that a link is as fast in both directions. Clocks are aligned after eight cycles.
 - **Movements.** A command is staged, confirmed by every joint, and then released for an instant seven periods ahead. That leaves time to cancel it everywhere if one joint misses the release. So a new command can be given every nine or ten cycles.
-- **Holds.** The arm holds if a joint is unreachable, has stopped by itself, answers wrongly or loses its clock. A joint that hears nothing for three periods stops by itself. NOTES.md has the one case in which joints can't all act alike.
+- **Holds.** The arm holds if a joint is unreachable, has stopped by itself, answers wrongly or loses its clock. A joint that hears nothing for three periods stops by itself.
+- **Limits.** A fault or a hold in the last five periods before the instant can leave some joints starting without the others, until the hold or their watchdogs stop them. A jump of over 120 parts per million in a crystal's drift, or a delay that can't be measured, can put a start outside the tolerance. Rule 4 in NOTES.md has the exact limits.
 
 The driver's share of a cycle was measured at about 0.6 µs for 7 joints and 10 µs for 254. To measure it, build bench/main.stet with `stet build` and run it.
 

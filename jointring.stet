@@ -19,7 +19,8 @@ const watchdog_periods = 3
 
 // A movement starts this long after its release. If a joint misses the release, the driver knows by
 // the next cycle, which is within one watchdog. Within a second watchdog every joint has either
-// heard the hold or tripped. So no joint starts without the others.
+// heard the hold or tripped. So no joint starts without one that missed the release. A fault that
+// comes later leaves less time, and rule 4 in NOTES.md says what can happen then.
 const lead_periods = 2 * watchdog_periods + 1
 
 pub type End = frame.End

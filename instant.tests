@@ -1,0 +1,193 @@
+// Holds rule 4, that all joints start at the same instant, to the limits that NOTES.md gives it.
+// Each limit is tried from both sides, so a change that moves one has to change the notes too.
+
+import random
+import ./frame { End }
+import ./jointring { Bus }
+import ./rig { Rig }
+import ./simulation { Crystal, Ring }
+
+const period = 1_000_000
+
+// A movement is due at 19 ms, and the cycle that's `periods_left` before then has just ended. With
+// 8 left it's staged, and with 7 it has been released.
+fn rig_with(periods_left: Size, seed: Int = 0) -> Rig {
+  var rig = Rig.ready(3, seed)
+  _ = rig.driver.move_to([90_000, 90_000, 90_000])
+  rig.run(9 - periods_left)
+  rig
+}
+
+// For how many periods each joint moved, to the nearest, or none if it never started. A motor turns
+// 1,000 counts in a period.
+fn Rig.periods_moved(self) -> List<Int?> {
+  @ring.nodes.map(node => if node.starts > 0 { (Int(node.position) + 500) / 1000 } else { none })
+}
+
+type Fault =
+  | restart
+  | cut_off
+  | hold
+  | hold_in_an_early_cycle
+  | hold_that_one_joint_misses
+  | restart_with_the_worst_losses
+
+fn outcome(fault: Fault, periods_left: Size) -> List<Int?> {
+  var rig = rig_with(periods_left)
+  match fault {
+    :restart => rig.ring.restart_joint(1)
+    :cut_off => for link in [1, 2] { rig.ring.break_link(link) }
+    :hold => rig.driver.hold()
+    :hold_in_an_early_cycle => {
+      rig.driver.hold()
+      rig.ring.wait(period - rig.ring.time % period - 1000)
+      with Bus = edit rig.ring { rig.driver.cycle() }
+      rig.ring.wait(10_000)
+    }
+    :hold_that_one_joint_misses => {
+      rig.driver.hold()
+      rig.ring.garble(1, :b, frames: 100)
+      rig.ring.garble(2, :a, frames: 100)
+    }
+    :restart_with_the_worst_losses => {
+      // For two cycles the joints hear the release, and their answers are lost. Then the hold is.
+      rig.ring.restart_joint(1)
+      rig.ring.garble(3, :b, frames: 2)
+      rig.ring.garble(0, :a, frames: 2)
+      rig.run(2)
+      rig.ring.garble(0, :b, frames: 100)
+      rig.ring.garble(3, :a, frames: 100)
+    }
+  }
+
+  rig.run(20)
+  expect rig.driver.state() is :holding(_)
+  rig.periods_moved()
+}
+
+test outcome {
+  :restart, 3                       => [none, none, none]
+  :restart, 2                       => [0, none, 0]
+  :restart, 1                       => [1, none, 1]
+  :cut_off, 4                       => [none, none, none]
+  :cut_off, 3                       => [none, 0, none]
+  :cut_off, 2                       => [0, 1, 0]
+  :cut_off, 1                       => [1, 2, 1]
+  :hold, 2                          => [none, none, none]
+  :hold, 1                          => [0, 0, 0]
+  :hold_in_an_early_cycle, 2        => [none, none, none]
+  :hold_in_an_early_cycle, 1        => [none, 0, 0]
+  :hold_that_one_joint_misses, 4    => [none, none, none]
+  :hold_that_one_joint_misses, 3    => [none, 0, none]
+  :hold_that_one_joint_misses, 1    => [0, 2, 0]
+  :restart_with_the_worst_losses, 6 => [none, none, none]
+  :restart_with_the_worst_losses, 5 => [0, none, 0]
+  :restart_with_the_worst_losses, 1 => [4, none, 4]
+}
+
+// Each frame is garbled on some link half of the time.
+fn Rig.run_with_losses(edit self, cycles: Size, edit rng: random.Rng) {
+  for _ in 0..cycles {
+    for toward in End.all {
+      if rng.below(2) == 0 { @ring.garble(rng.below(4), toward) }
+    }
+
+    @run()
+  }
+}
+
+test "whatever is lost, an early fault starts no joint, and a late one is soon stopped" (
+  seed: Int,
+) {
+  var rng = random.new(seed)
+  for periods_left in 1..=8 {
+    for fault in [Fault.restart, :cut_off, :hold] {
+      var rig = rig_with(periods_left, seed)
+      joint = rng.below(3)
+      match fault {
+        :restart => rig.ring.restart_joint(joint)
+        :cut_off => for link in [joint, joint + 1] { rig.ring.break_link(link) }
+        else => rig.driver.hold()
+      }
+
+      rig.run_with_losses(periods_left + 1, edit rng)
+      expect rig.driver.state() is :holding(_)
+      rig.run_with_losses(10, edit rng)
+      expect rig.positions().all(position => position < 5000)
+      if periods_left > if fault is :hold { 3 } else { 5 } { expect rig.starts() == [0, 0, 0] }
+    }
+  }
+}
+
+// Joint 1's drift jumps by `ppm`, which adds that many nanoseconds in a period, just after the
+// cycle that's `periods_left` before a movement's instant. Returns how early that joint starts, or
+// none if no joint does. Unless it `is_measured`, its clock isn't for as long as the driver allows.
+fn early_start(ppm: Int, periods_left: Size, is_measured: Bool, command_cycle: Size = 40) -> Int? {
+  var rig = Rig.new(Ring.new([Crystal {}, Crystal {}, Crystal {}], [900, 900, 900, 900]))
+  instant = command_cycle + 9
+  for cycle in 1..=instant + 2 {
+    rig.run()
+    if cycle == 8 { rig.driver.resume() }
+    if cycle == command_cycle {
+      _ = rig.driver.move_to([1, 2, 3]) catch :holding {}
+    }
+
+    if cycle == instant - periods_left { rig.ring.set_drift(1, ppm * 1000) }
+    if cycle == instant - 11 and not is_measured {
+      rig.ring.mend_link(0, 20_000)
+      rig.ring.garble(1, :a, frames: 100)
+    }
+  }
+
+  if rig.starts() == [0, 0, 0] { return none }
+  instant * period - (rig.ring.nodes[1].started_at else panic("the others started without it"))
+}
+
+test early_start {
+  120, 7, true  => 470
+  130, 7, true  => 508
+  200, 5, true  => 724
+  200, 6, true  => none
+  5000, 2, true => 9914
+  5000, 3, true => none
+  40, 13, false => 471
+  45, 13, false => 530
+}
+
+test "a jump in drift of up to 120 ppm, or 40 if it isn't measured, keeps a start in tolerance" {
+  (ppm, is_measured, command_cycle) = each((120, true, 10), (120, true, 40), (40, false, 40))
+  sign = each(-1, 1)
+  for periods_left in 1..=command_cycle + 1 {
+    early = early_start(sign * ppm, periods_left, is_measured, command_cycle)
+    expect early is some(ns) and ns.abs() <= 500
+  }
+}
+
+test "a larger jump shifts a start by up to 4 periods' worth, or 12 if it isn't measured" {
+  ppm = each(130, 150, 170, 200, 300, 499, 600, -130, -170, -200)
+  (is_measured, worth) = each((true, 4), (false, 12))
+  for periods_left in 1..=25 {
+    if early_start(ppm, periods_left, is_measured) is some(ns) {
+      expect ns.abs() <= worth * ppm.abs()
+    }
+  }
+}
+
+// With one direction lost, a change of delay that's within the tolerance passes for one of clocks.
+test "a change of delay that the driver can't see shifts a start by up to a quarter more" {
+  var worst = 0
+  for periods_before in 0..20 {
+    var rig = Rig.new(Ring.new([Crystal {}], [900, 900]))
+    rig.run(30)
+    rig.driver.resume()
+    rig.ring.garble(1, :a, frames: 100)
+    rig.ring.mend_link(0, 900 + 480)
+    rig.run(periods_before)
+    _ = rig.driver.move_to([1])
+    rig.run(10)
+    started_at = rig.ring.nodes[0].started_at else panic("it didn't start")
+    worst = max(worst, (started_at - (39 + periods_before) * period).abs())
+  }
+
+  expect 500 < worst <= 480 * 5 / 4
+}
