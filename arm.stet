@@ -183,8 +183,27 @@ pub fn Arm.update(edit self, news: [News], is_severed: Bool) {
     reflects(@statuses[joint], (old @statuses)[joint], news[joint], is_severed)
   }
 
+  // The arm holds if any joint isn't in order, and for no other cause.
+  claim if old @state is not :holding(_) {
+    (@state is not :holding(_)) == every status in @statuses { is_in_order(status, old @state) }
+  }
+
+  // Otherwise a command is done just when every joint has started it, and nothing else changes.
+  claim if @state is not :holding(_) {
+    if old @state is :released(number, _)
+        and every status in @statuses { status.command == number and status.phase is :started } {
+      @state is :ready
+    } else {
+      @state == old @state
+    }
+  }
+
   var first_fault: Reason? = none
   for joint in 0..news.size {
+    invariant if @state is not :holding(_) {
+      (first_fault is none) == every done in 0..joint { is_in_order(@statuses[done], @state) }
+    }
+
     status = updated(@statuses[joint], news[joint], is_severed)
     @statuses[joint] = status
     if first_fault is none { first_fault = fault(@state, joint, status) }
@@ -210,6 +229,21 @@ pub spec fn reflects(status: Status, earlier: Status, news: News, is_severed: Bo
       and status.phase == earlier.phase
       and status.command == earlier.command
       and (status.contact is :unreachable) == (is_severed or earlier.contact is not :answered)
+  }
+}
+
+// A joint that has missed one cycle gets the benefit of the doubt about its order.
+spec fn is_in_order(status: Status, state: State) -> Bool {
+  if status.contact is :unreachable or status.phase is :tripped or not status.is_aligned {
+    return false
+  }
+
+  status.contact is :missed or match status.phase {
+    :tripped => false
+    :holding => state is :ready
+    :staged => state == :staging(status.command)
+    :released => state is :released(number, _) and number == status.command
+    :started => state is :ready or state is :released(number, _) and number == status.command
   }
 }
 

@@ -171,6 +171,41 @@ test "a joint that confirms another number holds the arm" {
   expect arm.state == :holding(:out_of_step(1)) and arm.next_order(0) is :hold
 }
 
+// Command 1 has been released to two joints.
+fn released_arm() -> Arm {
+  var arm = Arm.new(2)
+  arm.update([answer(:holding, 0), answer(:holding, 0)], false)
+  arm.resume()
+  _ = arm.move_to([1, 2])
+  arm.update([answer(:staged, 1), answer(:staged, 1)], false)
+  expect arm.next_order(900) == :release(1, 900)
+  arm
+}
+
+test "the arm isn't ready until the last joint has said that it started" {
+  var arm = released_arm()
+  arm.update([answer(:started, 1), each(answer(:released, 1), News { is_aligned: true })], false)
+  expect arm.state == :released(1, 900)
+  arm.update([answer(:started, 1), answer(:started, 1)], false)
+  expect arm.state is :ready
+}
+
+test "a joint that doesn't follow a release holds the arm" {
+  var arm = released_arm()
+  wrong = each(answer(:staged, 1), answer(:holding, 1), answer(:released, 0), answer(:started, 2))
+  arm.update([answer(:released, 1), wrong], false)
+  expect arm.state == :holding(:out_of_step(1))
+}
+
+test "the number of a command that no joint heard isn't used again" {
+  var rig = Rig.ready(2)
+  expect rig.driver.move_to([1, 2]) == 1
+  rig.driver.hold()
+  rig.run()
+  rig.driver.resume()
+  expect rig.driver.move_to([3, 4]) == 2
+}
+
 test "command numbers never start over" {
   var arm = Arm.new(1)
   arm.update([answer(:holding, u64.max_value())], false)
