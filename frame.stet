@@ -97,6 +97,9 @@ pub fn has_slot(frame: [u8], slot: Size) -> Bool {
 // Starts a new frame, which no joint has seen.
 pub fn write_header(edit frame: [u8], header: Header) {
   require has_header(frame)
+  claim every slot in 0..slot_count(frame) {
+    read_setpoint(frame, slot) == read_setpoint(old frame, slot)
+  }
 
   (code, command, start) = match header.order {
     :hold => (u8(0), u64(0), u64(0))
@@ -149,6 +152,9 @@ pub fn read_order(frame: [u8]) -> Order? {
 // Writes the checksum. Call it after the last change to a frame.
 pub fn seal(edit frame: [u8]) {
   require has_header(frame)
+  claim every slot in 0..slot_count(frame) {
+    read_setpoint(frame, slot) == read_setpoint(old frame, slot)
+  }
 
   end = frame.size - checksum_size
   frame.store_le32(end, crc.crc32c(0, frame[..end]))
@@ -182,6 +188,10 @@ pub fn count_return(edit frame: [u8]) {
 
 pub fn write_setpoint(edit frame: [u8], slot: Size, setpoint: Setpoint) {
   require has_slot(frame, slot)
+  claim read_setpoint(frame, slot) == setpoint
+  claim every other in 0..slot_count(frame) {
+    other == slot or read_setpoint(frame, other) == read_setpoint(old frame, other)
+  }
 
   at = header_size + slot * slot_size
   frame.store_le32(at, u32.wrap(setpoint.target))

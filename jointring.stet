@@ -166,6 +166,14 @@ pub fn Driver.cycle(edit self) uses Bus {
       }
   }
 
+  // Each joint's slot has that joint's own target and clock setting.
+  claim before Bus.exchange(_, bytes) {
+    every joint in 0..old @joint_count {
+      frame.read_setpoint(bytes, joint) == (old self).setpoint(joint)
+    }
+  }
+
+  claim @arm.targets == old @arm.targets
   claim @wiring == wiring.locate(@joint_count, @from_a.route, @from_b.route)
   claim if old @arm.state is :holding(_) or @wiring is :severed(_, _) { @arm.state is :holding(_) }
 
@@ -187,6 +195,11 @@ pub fn Driver.cycle(edit self) uses Bus {
   }
 
   for joint in 0..@joint_count {
+    invariant every done in 0..joint {
+      @from_a.setpoint(done) == (old self).setpoint(done)
+        and @from_b.setpoint(done) == (old self).setpoint(done)
+    }
+
     setpoint = Setpoint { target: @arm.targets[joint], steering: @timing.clocks[joint].steering }
     @from_a.load(joint, setpoint)
     @from_b.load(joint, setpoint)
@@ -216,6 +229,13 @@ pub fn Driver.cycle(edit self) uses Bus {
   }
 }
 
+spec fn Driver.setpoint(self, joint: Size) -> Setpoint? {
+  Setpoint {
+    target: try @arm.targets.get(joint),
+    steering: (try @timing.clocks.get(joint)).steering,
+  }
+}
+
 // A joint's report in this cycle. End b's frame went second, so it has the newer one.
 fn answer(cables: Wiring, from_a: Lane, from_b: Lane, joint: Size) -> Report? {
   require joint < from_a.joints, joint < from_b.joints
@@ -231,7 +251,11 @@ pub fn Driver.resume(edit self) fails Refusal { @arm.resume() }
 
 // Stages a movement, with a target for each joint, and returns its command number. The following
 // cycles release it once every joint has confirmed that number.
-pub fn Driver.move_to(edit self, targets: [Position]) -> u64 fails Refusal { @arm.move_to(targets) }
+pub fn Driver.move_to(edit self, targets: [Position]) -> u64 fails Refusal {
+  claim if succeeds { @arm.targets == targets and @state() == :staging(result) }
+
+  @arm.move_to(targets)
+}
 
 // From the next cycle on, tells every joint to stop, and to drop any command that it hasn't
 // started.

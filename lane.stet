@@ -16,16 +16,34 @@ pub fn Lane.new(origin: End, joints: JointCount) -> Lane {
   Lane { origin, joints, bytes: List.filled(frame.size_for(joints), u8(0)) }
 }
 
+pub spec fn Lane.setpoint(self, joint: Size) -> Setpoint? {
+  if joint < @joints { frame.read_setpoint(@bytes, joint) } else { none }
+}
+
 // Fills a joint's slot for the next trip, which overwrites its report from the last one.
 pub fn Lane.load(edit self, joint: Size, setpoint: Setpoint) {
   require joint < @joints
+  claim @setpoint(joint) == setpoint
+  claim every other in 0..@joints {
+    other == joint or @setpoint(other) == (old self).setpoint(other)
+  }
 
   frame.write_setpoint(edit @bytes, joint, setpoint)
 }
 
 pub fn Lane.send(edit self, order: Order, time: Time, watchdog: u32) {
+  claim Bus.exchange.calls.size == 1
   claim before Bus.exchange(end, bytes) {
     end == old @origin and frame.read_header(bytes) == Header { order, origin: end, time, watchdog }
+  }
+
+  claim before Bus.exchange(_, bytes) {
+    bytes.size == frame.size_for(old @joints)
+      and bytes[2] == 0
+      and bytes[3] == 0
+      and every joint in 0..old @joints {
+        frame.read_setpoint(bytes, joint) == (old self).setpoint(joint)
+      }
   }
 
   // A frame only counts if it comes back sound, with the header that it left with. It was turned
