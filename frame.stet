@@ -121,7 +121,9 @@ pub fn write_header(edit frame: [u8], header: Header) {
 // Returns none for a frame that's damaged, or isn't one of ours.
 pub fn read_header(frame: [u8]) -> Header? {
   claim if result is not none {
-    has_header(frame) and frame.le32(frame.size - 4) == crc.crc32c(0, frame[..frame.size - 4])
+    frame.size >= 36
+      and (frame.size - 36) % 25 == 0
+      and frame.le32(frame.size - 4) == crc.crc32c(0, frame[..frame.size - 4])
   }
 
   if not has_header(frame) { return none }

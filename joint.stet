@@ -23,7 +23,11 @@ pub type Joint {
   claim if @phase is :tripped | :holding { @goal is none }
 
 // A joint that has just been switched on. It holds still until a driver has taken charge of it.
-pub fn Joint.new() -> Joint { Joint {} }
+pub fn Joint.new() -> Joint {
+  claim result.phase is :tripped
+
+  Joint {}
+}
 
 // Handles a frame that arrived on the given side, when the joint's counter read `now`. Returns
 // false if the frame is damaged, and must be dropped. Otherwise send it on from the other side. If
@@ -46,6 +50,43 @@ pub fn Joint.pass(edit self, edit bytes: [u8], side: End, now: Time, position: P
     frame.read_order(old bytes) is some(:release(number, _))
       and number == @accepted.number
       and @accepted == old @accepted
+  }
+
+  // A frame that's on its way back, or is dropped, leaves the joint as it was.
+  claim if not result or frame.read_header(old bytes) is some(sent) and sent.origin != side {
+    identical(self, old self)
+  }
+
+  // A sound frame is always taken. The joint obeys its own slot, and leaves a true report there.
+  claim if frame.read_header(old bytes) is some(sent)
+      and sent.origin == side
+      and own_slot(old bytes, side) is some(slot)
+      and frame.read_setpoint(old bytes, slot) is some(setpoint) {
+    result
+      and @silence_limit == now + sent.watchdog
+      and @steering == setpoint.steering
+      and @has_obeyed(old self, sent.order, setpoint.target, now)
+      and frame.read_report(bytes, slot)
+        == Report { phase: @phase, command: @accepted.number, position, stamp: now }
+  }
+
+  // The frame goes on with the same header, counted once, and with the other slots as they were.
+  claim if result {
+    frame.read_header(old bytes) is some(sent)
+      and frame.read_header(bytes) == sent
+      and bytes[2] == min((old bytes)[2] + if sent.origin == side { 1 } else { 0 }, 255)
+      and bytes[3] == min((old bytes)[3] + if sent.origin == side { 0 } else { 1 }, 255)
+  }
+
+  claim if result and frame.read_header(old bytes) is some(sent) {
+    every slot in 0..frame.slot_count(bytes) {
+      if sent.origin != side {
+        frame.read_report(bytes, slot) == frame.read_report(old bytes, slot)
+      } else if own_slot(old bytes, side) != slot {
+        frame.read_report(bytes, slot) == frame.read_report(old bytes, slot)
+          and frame.read_setpoint(bytes, slot) == frame.read_setpoint(old bytes, slot)
+      }
+    }
   }
 
   header = frame.read_header(bytes) else return false
@@ -81,6 +122,34 @@ pub fn Joint.pass(edit self, edit bytes: [u8], side: End, now: Time, position: P
 
   frame.seal(edit bytes)
   true
+}
+
+// The slot of the next joint that a frame from this end meets, or none if the frame has run out.
+spec fn own_slot(bytes: [u8], origin: End) -> Size? {
+  if bytes.size < 36 { return none }
+  slots = (bytes.size - 36) / 25
+  if bytes[2] >= slots { return none }
+  Size.of(if origin is :a { Int(bytes[2]) } else { slots - 1 - bytes[2] })
+}
+
+// What an order does to a joint. One that has tripped, or should have by now, only hears a hold.
+spec fn Joint.has_obeyed(self, earlier: Joint, order: Order, target: Position, now: Time) -> Bool {
+  keeps_command = @accepted == earlier.accepted
+  if order is :hold { return keeps_command and @phase is :holding }
+  if earlier.phase is :tripped or now >= earlier.silence_limit {
+    return keeps_command and @phase is :tripped
+  }
+
+  if order is :stage(number) and number > earlier.accepted.number {
+    @phase is :staged and @accepted == Command { number, target }
+  } else if order is :release(number, start)
+      and earlier.phase is :staged
+      and number == earlier.accepted.number {
+    is_in_time = now < start + @steering.offset_at(start)
+    keeps_command and @start == start and @phase == if is_in_time { :released } else { :tripped }
+  } else {
+    keeps_command and @start == earlier.start and @phase == earlier.phase and @goal == earlier.goal
+  }
 }
 
 // An order that's repeated, from either direction, changes nothing. A hold keeps the accepted
@@ -124,9 +193,16 @@ pub fn Joint.wake_time(self) -> Int? {
 pub fn Joint.poll(edit self, now: Time) -> Command? {
   claim never allocates
   claim (result is not none)
-    == (old @phase is :released and (old self).local_start() <= now < old @silence_limit)
+    == (old @phase is :released
+      and old @start + (old @steering).offset_at(old @start) <= now < old @silence_limit)
   claim @accepted == old @accepted and (@phase is not :released or old @phase is :released)
   claim if now >= old @silence_limit { @goal is none }
+
+  // Firmware that sleeps until `wake_time` misses nothing, and isn't woken for nothing.
+  claim identical(self, old self) == not ((old self).wake_time() is some(wake) and wake <= now)
+  claim @silence_limit == old @silence_limit
+    and (@phase is :started)
+      == (result is not none or old @phase is :started and now < old @silence_limit)
   claim if result is some(command) {
     old @phase is :released
       and command == old @accepted
