@@ -58,6 +58,13 @@ test "a frame with a flipped bit, or with its end cut off, is refused" {
   }
 }
 
+test "a frame of a size that no ring has is refused, even with a good checksum" {
+  var frame = List.filled(size_for(1) + each(-1, 1), u8(0))
+  write_header(edit frame, Header { order: :hold, origin: :a, time: 1, watchdog: 1 })
+  seal(edit frame)
+  expect read_header(frame) is none
+}
+
 test "a field that's out of range is refused, even with a good checksum" {
   var frame = blank(0)
   write_header(edit frame, Header { order: :release(1, 1), origin: :a, time: 1, watchdog: 1 })

@@ -106,3 +106,11 @@ test "a damaged frame is dropped, and doesn't feed the watchdog" {
   expect not joint.pass(edit bytes, :a, 30, 0)
   expect joint == released_joint()
 }
+
+test "a frame whose slot already holds a report is dropped" {
+  var joint = released_joint(), bytes = frame_for(:stage(2))
+  frame.write_report(edit bytes, 0, Report { phase: :staged, command: 2, position: 9, stamp: 0 })
+  frame.seal(edit bytes)
+  expect not joint.pass(edit bytes, :a, 30, 0)
+  expect joint == released_joint()
+}

@@ -42,6 +42,15 @@ test "links that are cut off have no delay" {
   expect rig.delays() == [310, none, none, none]
 }
 
+test "a poor crystal doesn't skew the delays of long cables" {
+  crystals = [Crystal { drift_ppb: 2_000_000 }, Crystal { drift_ppb: -2_000_000 }]
+  var rig = Rig.new(Ring.new(crystals, [50_000, 50_000, 50_000]))
+  rig.run(20)
+  for delay in rig.delays() {
+    expect delay is some(measured) and (Int(measured) - 50_000).abs() <= 2
+  }
+}
+
 fn expect_delays_within_jitter(seed: Int) {
   var rig = Rig.new(Ring.typical(7, seed))
   rig.run(20)

@@ -24,6 +24,14 @@ test "clocks that start far apart are aligned in eight cycles" (seed: Int) {
   rig.expect_aligned(within: 25)
 }
 
+test "a clock has no error until there's a line to measure it against" {
+  var rig = Rig.new(Ring.typical(1))
+  rig.run()
+  expect rig.driver.clock_error_ns(0) is none
+  rig.run()
+  expect rig.driver.clock_error_ns(0) is not none
+}
+
 test "clocks are aligned at short and long periods, and with poor crystals" {
   crystals = [Crystal { start: 1 << 59, drift_ppb: 2_000_000 }, Crystal { drift_ppb: -2_000_000 }]
   period_ns = each(10_000, 1_000_000, 1_000_000_000)
