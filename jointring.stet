@@ -166,6 +166,11 @@ pub fn Driver.cycle(edit self) uses Bus {
       }
   }
 
+  claim if @arm.state is :released(_, instant) {
+    @arm.state == old @arm.state
+      or (last Bus.now returned now and instant == now + 7 * @settings.period_ns)
+  }
+
   // Each joint's slot has that joint's own target and clock setting.
   claim before Bus.exchange(_, bytes) {
     every joint in 0..old @joint_count {
@@ -195,11 +200,6 @@ pub fn Driver.cycle(edit self) uses Bus {
   }
 
   for joint in 0..@joint_count {
-    invariant every done in 0..joint {
-      @from_a.setpoint(done) == (old self).setpoint(done)
-        and @from_b.setpoint(done) == (old self).setpoint(done)
-    }
-
     setpoint = Setpoint { target: @arm.targets[joint], steering: @timing.clocks[joint].steering }
     @from_a.load(joint, setpoint)
     @from_b.load(joint, setpoint)
@@ -239,6 +239,9 @@ spec fn Driver.setpoint(self, joint: Size) -> Setpoint? {
 // A joint's report in this cycle. End b's frame went second, so it has the newer one.
 fn answer(cables: Wiring, from_a: Lane, from_b: Lane, joint: Size) -> Report? {
   require joint < from_a.joints, joint < from_b.joints
+  claim (result is none)
+    == (cables is :wrong_count or from_a.report(joint) is none and from_b.report(joint) is none)
+  claim result is none or result == from_a.report(joint) or result == from_b.report(joint)
 
   if cables is :wrong_count { none } else { from_b.report(joint) else from_a.report(joint) }
 }
