@@ -51,22 +51,36 @@ For hardware, provide the `Bus` port yourself: a clock, and a call that sends a 
 - **Clocks.** Each joint sees a frame go out and a frame come back in every cycle, which gives both its distance and its clock's offset. That assumes that a link is as fast in both directions. Clocks are aligned after eight cycles.
 - **Movements.** A command is staged, confirmed by every joint, and then released for an instant seven periods ahead. That leaves time to cancel it everywhere if one joint misses the release. So a new command can be given every nine or ten cycles.
 - **Holds.** The arm holds if a joint is unreachable, has stopped by itself, answers wrongly or loses its clock. A joint that hears nothing for three periods stops by itself.
-- **Limits.** A fault or a hold in the last five periods before the instant can leave some joints starting without the others, until the hold or their watchdogs stop them. A jump of over 120 parts per million in a crystal's drift, or a delay that can't be measured, can put a start outside the tolerance. Rule 4 in NOTES.md has the exact limits.
+- **Limits.** A fault or a hold in the last five periods before the instant can leave some joints starting without the others, until the hold or their watchdogs stop them. A sudden change in a crystal's drift, or a delay that can't be measured, can put a start outside the tolerance. Rule 4 in NOTES.md has the exact limits.
 
 The driver's share of a cycle was measured at about 0.6 µs for 7 joints and 10 µs for 254. To measure it, build bench/main.stet with `stet build` and run it.
 
 ## What's proved
-- A cycle sends a release only if every joint's latest report confirms that command number. A new command's number is higher than any that the joints last reported.
-- A joint never applies a command number twice, whatever bytes reach it from either side, for as long as it stays switched on. It applies a command only after a release of that number.
-- Once the frames come back with a joint left between them, or a joint has missed two cycles in a row, the frames from both ends say "hold" in each later cycle, until a resume. A joint that takes such a frame stops.
-- When both frames are turned back, the break that's reported matches their hop counts.
+The driver and the joint are each proved alone, for any bytes and any times. What happens between them, on the cables, is only tested.
+
+**The driver**
+- A cycle sends a release only if every joint's latest report confirms that command number. A new command's number is higher than any that this driver has used or that the joints last reported.
+- Once the frames come back with a joint left between them, or a joint has missed two cycles in a row, the frames from both ends say "hold" in each later cycle, until a resume.
+- The arm also holds if a joint says that it has stopped by itself, doesn't follow its order or isn't aligned, and no cycle starts a hold for any other cause. After a release, it's `ready` again just when every joint has said that it started.
+- A joint counts as aligned only if its clock, as last measured, was within the tolerance in the settings. That the measurement is right, and that a good clock comes to count as aligned, are only tested.
+- Each frame that a cycle sends is sound, and has each joint's own target and clock setting in that joint's slot. Its watchdog is three of the settings' periods. A movement's instant is seven periods after the cycle that first releases it, and never changes.
+- A frame that comes back counts only if its checksum is right and its header is the one that was sent. It counts as turned back only if its returns match its hops. When both frames are turned back, the break that's reported matches their hop counts.
 - A cycle sends exactly one frame from each end, of a fixed size. `cycle`, `resume`, `move_to` and `hold` never allocate, unless your adapter does.
-- No frame or timestamp can make the driver or a joint panic, and a frame with a bad checksum leaves a joint as it was. Asking for a joint or a link that doesn't exist is checked at run time, and panics.
+
+**A joint**
+- It never applies a command number twice, whatever bytes reach it from either side, for as long as it stays switched on. It applies a command only after a release of that number.
+- It takes every sound frame that has a setpoint for it, and stops if that says "hold". It takes its target and clock setting from its own slot, and leaves a true report there. The frame goes on sound, counted once, and with the others' setpoints and reports as they were.
+- `poll` applies a released command just when its instant has come on the steered clock, unless the watchdog has run out, which stops the joint. It has nothing to do before `wake_time`. Calling it on time is the firmware's job.
+- A frame with a bad checksum leaves it as it was.
+
+No frame or timestamp can make the driver or a joint panic. Asking for a joint or a link that doesn't exist is checked at run time, and panics.
 
 ## What's only tested
 These run on the simulated ring, with drift, jitter, garbled frames, snapping cables, restarts and stalls. Nothing has run on hardware.
-- Counting the joints, reading the hop counts, and that each joint's report and target go in its own slot and read back unchanged.
+- Counting the joints, and that a real break gives the hop counts that locate it.
+- The frame's exact layout, and that a flipped bit spoils its checksum.
 - The delays, to 8 ns, and the clocks, to 25 ns, on seven joints with 4 ns of jitter on each link.
-- That joints start within 100 ns of each other, and that none starts if one missed the release.
+- That joints whose drift is steady start within 100 ns of each other, and that none starts if one missed the release.
+- Each limit of starting together, from both sides, at the default settings. instant.tests has what happens at each, except for a link that's faster one way, which the simulation doesn't have.
 - That the arm goes on through any one break, and works again after a repair.
 - That a joint that has restarted doesn't repeat a command.
