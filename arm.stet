@@ -87,6 +87,9 @@ pub type Arm {
     every status in @statuses { status.contact is not :unreachable and status.is_aligned }
   }
 
+  // A number that has been used is never forgotten.
+  claim every method { @last_number >= old @last_number }
+
 pub fn Arm.new(joints: JointCount) -> Arm {
   Arm { statuses: List.filled(joints, Status {}), targets: List.filled(joints, i32(0)) }
 }

@@ -182,6 +182,9 @@ pub fn Driver.cycle(edit self) uses Bus {
   claim @wiring == wiring.locate(@joint_count, @from_a.route, @from_b.route)
   claim if old @arm.state is :holding(_) or @wiring is :severed(_, _) { @arm.state is :holding(_) }
 
+  // Only what the frames bring back can make a cycle start a hold, or finish a command.
+  claim Arm.update.calls.size == 1 and Arm.hold never called
+
   // What the driver believes of each joint comes from that joint's slot in the frames.
   claim every joint in 0..@joint_count {
     @news[joint].report == answer(@wiring, @from_a, @from_b, joint)
@@ -200,6 +203,12 @@ pub fn Driver.cycle(edit self) uses Bus {
   }
 
   for joint in 0..@joint_count {
+    // Filling a slot leaves the earlier ones alone.
+    invariant every done in 0..joint {
+      @from_a.setpoint(done) == (old self).setpoint(done)
+        and @from_b.setpoint(done) == (old self).setpoint(done)
+    }
+
     setpoint = Setpoint { target: @arm.targets[joint], steering: @timing.clocks[joint].steering }
     @from_a.load(joint, setpoint)
     @from_b.load(joint, setpoint)
