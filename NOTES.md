@@ -11,7 +11,7 @@
 2. No joint applies a command twice, whichever directions its frames come from.
 3. If any joint is unreachable, every joint that can be reached is told to hold, until the operator resumes.
 4. All joints start a movement at the same instant, each to within the clock tolerance, or none does. That takes cycles that are on time, and it stops at these limits:
-   - **A late fault.** A joint that misses the release, or that restarts or is cut off five periods or more before the instant, cancels the movement everywhere, whatever frames are lost. So does a hold that's asked for three periods or more before it. After that, some joints may start without the others. If no frame is lost, that takes a restart in the last two periods, a cut in the last three, or a hold whose frames are under way at the instant. The arm then holds, and every joint has stopped within five periods of the instant.
+   - **A late fault.** A joint that misses the first two cycles of the release, or that restarts or is cut off five periods or more before the instant, cancels the movement everywhere, whatever frames are lost. So does a hold that's asked for three periods or more before it. After that, some joints may start without the others. If no frame is lost, that takes a restart in the last two periods, a cut in the last three, or a hold whose frames are under way at the instant. The arm then holds, and every joint has stopped within five periods of the instant.
    - **A jump in a crystal's drift.** It shifts that joint's start by up to four times what it adds in a period, and the arm may hold too late to cancel that, or not at all. So the default settings allow a jump of 120 parts per million, while the clock is measured in every cycle. If it goes unmeasured for nine periods, it's twelve times, and 40 parts per million.
    - **A delay that can't be measured.** A link has to be as fast in both directions. And while one direction is lost, a change in a link's delay that's within the tolerance passes for a change in the clocks, and shifts starts by up to a quarter more than its size.
 5. One broken cable is located, and doesn't stop the arm.

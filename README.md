@@ -80,7 +80,7 @@ These run on the simulated ring, with drift, jitter, garbled frames, snapping ca
 - Counting the joints, and that a real break gives the hop counts that locate it.
 - The frame's exact layout, and that a flipped bit spoils its checksum.
 - The delays, to 8 ns, and the clocks, to 25 ns, on seven joints with 4 ns of jitter on each link.
-- That joints whose drift is steady start within 100 ns of each other, and that none starts if one missed the release.
+- That joints whose drift is steady start within 100 ns of each other, and that none starts if one never heard the release.
 - Each limit of starting together, from both sides, at the default settings. instant.tests has what happens at each, except for a link that's faster one way, which the simulation doesn't have.
 - That the arm goes on through any one break, and works again after a repair.
 - That a joint that has restarted doesn't repeat a command.
