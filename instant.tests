@@ -3,7 +3,7 @@
 
 import random
 import ./frame { End }
-import ./jointring { Bus }
+import ./jointring { Bus, Settings }
 import ./rig { Rig }
 import ./simulation { Crystal, Ring }
 
@@ -190,4 +190,24 @@ test "a change of delay that the driver can't see shifts a start by up to a quar
   }
 
   expect 500 < worst <= 480 * 5 / 4
+}
+
+// The ring has one more joint than the driver knows of. It's dead, and so passes for one break.
+fn rig_with_a_dead_joint(joints: Size, dead: Size, seed: Int) -> Rig {
+  var ring = Ring.typical(joints + 1, seed)
+  for link in [dead, dead + 1] { ring.break_link(link) }
+  var rig = Rig.new(ring, Settings { joints })
+  rig.run(10)
+  rig.driver.resume()
+  rig
+}
+
+test "a joint that comes to life after a release doesn't set another one off" {
+  var rig = rig_with_a_dead_joint(3, dead: 2, seed: 2)
+  _ = rig.driver.move_to([90_000, 90_000, 90_000])
+  rig.run(2)
+  for link in [2, 3] { rig.ring.mend_link(link) }
+  rig.run(12)
+  expect rig.driver.state() is :holding(_)
+  expect rig.starts() == [0, 0, 0, 0]
 }
