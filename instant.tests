@@ -211,3 +211,25 @@ test "a joint that comes to life after a release doesn't set another one off" {
   expect rig.driver.state() is :holding(_)
   expect rig.starts() == [0, 0, 0, 0]
 }
+
+test "wherever and whenever the ring grows, a joint starts on time with its own target, or not" (
+  seed: Int,
+) {
+  var rng = random.new(seed)
+  for periods_left in 1..=9 {
+    dead = rng.below(4)
+    var rig = rig_with_a_dead_joint(3, dead, seed)
+    _ = rig.driver.move_to([1, 2, 3])
+    rig.run(9 - periods_left)
+    for link in [dead, dead + 1] { rig.ring.mend_link(link) }
+    rig.run_with_losses(12, edit rng)
+
+    expect rig.driver.state() is :holding(_) and rig.ring.nodes[dead].starts == 0
+    if periods_left > 5 { expect rig.starts() == [0, 0, 0, 0] }
+    for joint in 0..3 {
+      node = rig.ring.nodes[if joint < dead { joint } else { joint + 1 }]
+      if node.started_at is some(at) { expect (at - 19 * period).abs() <= 100 }
+      if node.controller.accepted.number > 0 { expect node.controller.accepted.target == joint + 1 }
+    }
+  }
+}
