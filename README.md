@@ -69,7 +69,7 @@ The driver and the joint are each proved alone, for any bytes and any times. Wha
 
 **A joint**
 - It never applies a command number twice, whatever bytes reach it from either side, for as long as it stays switched on. It applies a command only after a release of that number.
-- It takes every sound frame that has a setpoint for it, and stops if that says "hold". It takes its target and clock setting from its own slot, and leaves a true report there. The frame goes on sound, counted once, and with the others' setpoints and reports as they were.
+- It takes every sound frame that has a setpoint for it, and stops if that says "hold". It takes its target and clock setting from the slot that the frame's hop count gives it, and leaves a true report there. If that isn't the slot it had before, it stops until it's told to hold. The frame goes on sound, counted once, and with the others' setpoints and reports as they were.
 - `poll` applies a released command just when its instant has come on the steered clock, unless the watchdog has run out, which stops the joint. It has nothing to do before `wake_time`. Calling it on time is the firmware's job.
 - A frame with a bad checksum leaves it as it was.
 
@@ -84,3 +84,4 @@ These run on the simulated ring, with drift, jitter, garbled frames, snapping ca
 - Each limit of starting together, from both sides, at the default settings. instant.tests has what happens at each, except for a link that's faster one way, which the simulation doesn't have.
 - That the arm goes on through any one break, and works again after a repair.
 - That a joint that has restarted doesn't repeat a command.
+- That no joint starts at the wrong time, or with another's target, when the ring gains a joint. The simulation can't close up a ring that has lost one.

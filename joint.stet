@@ -15,6 +15,7 @@ pub type Joint {
   pub readonly applied: u64 = 0,        // The number of the last command that was applied.
   pub readonly accepted: Command = Command { number: 0, target: 0 },
   pub readonly steering: Steering = Steering {},
+  slot: Size = 0,  // Where its last setpoint was in the frame.
   start: StartTime = 0,
   silence_limit: Int = 0,  // When the watchdog trips, on the joint's counter.
 }
@@ -64,6 +65,7 @@ pub fn Joint.pass(edit self, edit bytes: [u8], side: End, now: Time, position: P
       and frame.read_setpoint(old bytes, slot) is some(setpoint) {
     result
       and @silence_limit == now + sent.watchdog
+      and @slot == slot
       and @steering == setpoint.steering
       and @has_obeyed(old self, sent.order, setpoint.target, now)
       and frame.read_report(bytes, slot)
@@ -112,6 +114,11 @@ pub fn Joint.pass(edit self, edit bytes: [u8], side: End, now: Time, position: P
     // A frame that comes too late mustn't hide the silence before it.
     if now >= @silence_limit { @stop(:tripped) }
     @silence_limit = now + header.watchdog
+
+    // Slots go by position, so if the ring has changed, this one was meant for another joint.
+    if slot != @slot { @stop(:tripped) }
+    @slot = slot
+
     @steering = setpoint.steering
     @obey(header.order, setpoint.target, now)
 
@@ -133,10 +140,11 @@ spec fn own_slot(bytes: [u8], origin: End) -> Size? {
 }
 
 // What an order does to a joint. One that has tripped, or should have by now, only hears a hold.
+// So does one that's offered another slot than before.
 spec fn Joint.has_obeyed(self, earlier: Joint, order: Order, target: Position, now: Time) -> Bool {
   keeps_command = @accepted == earlier.accepted
   if order is :hold { return keeps_command and @phase is :holding }
-  if earlier.phase is :tripped or now >= earlier.silence_limit {
+  if earlier.phase is :tripped or now >= earlier.silence_limit or @slot != earlier.slot {
     return keeps_command and @phase is :tripped
   }
 

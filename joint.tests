@@ -100,6 +100,23 @@ test "a joint that has no slot counts itself, and stops" {
   expect frame.hops(bytes) == 2 and joint.phase is :tripped
 }
 
+test "a joint whose slot moves stops, and takes no command there until it's told to hold" {
+  origin = each(End.all)
+  var joint = released_joint(), phases = List<Phase>()
+  for order in [each(Order.carry_on, :stage(2), :release(1, 500)), :stage(3), :hold, :stage(4)] {
+    // Of two slots, the joint now gets the second.
+    var bytes = List.filled(frame.size_for(2), u8(0))
+    frame.write_header(edit bytes, Header { order, origin, time: 0, watchdog: 1000 })
+    frame.write_setpoint(edit bytes, 1, Setpoint { target: 99, steering: Steering {} })
+    if origin is :a { frame.count_hop(edit bytes) }
+    frame.seal(edit bytes)
+    expect joint.pass(edit bytes, origin, 30, 0)
+    phases.push(joint.phase)
+  }
+
+  expect phases == [:tripped, :tripped, :holding, :staged]
+}
+
 test "a damaged frame is dropped, and doesn't feed the watchdog" {
   var joint = released_joint(), bytes = frame_for(:hold)
   bytes[40] ^= 1
