@@ -233,3 +233,18 @@ test "wherever and whenever the ring grows, a joint starts on time with its own 
     }
   }
 }
+
+test "a joint that restarts while its clock can't be measured isn't left behind" {
+  var rig = Rig.ready(3)
+  rig.driver.hold()
+  rig.ring.break_link(0)
+  rig.run()
+
+  // The new cable only works one way, so its delay stays unknown.
+  rig.ring.mend_link(0)
+  rig.ring.garble(0, :a, frames: 100)
+  rig.ring.restart_joint(1)
+  rig.run()
+  expect not rig.driver.is_aligned(1) and rig.driver.is_aligned(0)
+  expect rig.driver.resume() fails :misaligned(1)
+}
