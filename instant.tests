@@ -248,3 +248,58 @@ test "a joint that restarts while its clock can't be measured isn't left behind"
   expect not rig.driver.is_aligned(1) and rig.driver.is_aligned(0)
   expect rig.driver.resume() fails :misaligned(1)
 }
+
+// Upsets the ring just before a cycle. Only one direction is ever lost, and for good.
+fn Rig.upset(edit self, lost: End, edit rng: random.Rng) {
+  link = rng.below(4)
+  match rng.below(3) {
+    0 => @ring.break_link(link)
+    else => {
+      for any_link in 0..4 { @ring.mend_link(any_link) }
+      if rng.below(2) == 0 { @ring.garble(link, lost, frames: 100) }
+    }
+  }
+}
+
+test "whatever happened during a hold, the next movement starts everywhere on time, or nowhere" (
+  seed: Int,
+) {
+  var rng = random.new(seed)
+  for lost in End.all {
+    var rig = Rig.ready(3, seed)
+    rig.driver.hold()
+    restart_cycle = rng.below(3)
+    for cycle in 0..3 {
+      rig.upset(lost, edit rng)
+      if cycle == restart_cycle { rig.ring.restart_joint(rng.below(3)) }
+      rig.run()
+    }
+
+    rig.expect_one_movement_or_none()
+  }
+}
+
+// Asks for one movement, as soon as the driver allows it, and judges it by the true time.
+fn Rig.expect_one_movement_or_none(edit self) {
+  var is_asked = false, instant = 0
+  for _ in 0..25 {
+    if not is_asked {
+      @driver.resume() catch _ {}
+      is_asked = @driver.state() is :ready
+      if is_asked { _ = @driver.move_to([1, 2, 3]) }
+    }
+
+    @run()
+    if @driver.state() is :released(_, start) { instant = start }
+    for joint in 0..3 {
+      if @driver.is_aligned(joint) and @driver.position(joint) is not none {
+        expect @ring.clock_error(joint).abs() <= 100
+      }
+    }
+  }
+
+  if @starts() == [0, 0, 0] { return }
+  for node in @ring.nodes {
+    expect node.started_at is some(at) and (at - instant).abs() <= 100
+  }
+}
