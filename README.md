@@ -53,7 +53,7 @@ For hardware, provide the `Bus` port yourself: a clock, and a call that sends a 
 - **Holds.** The arm holds if a joint is unreachable, has stopped by itself, answers wrongly or loses its clock. A joint that hears nothing for three periods stops by itself.
 - **Limits.** A fault or a hold in the last five periods before the instant can leave some joints starting without the others, until the hold or their watchdogs stop them. A sudden change in a crystal's drift, or a delay that can't be measured, can put a start outside the tolerance. Rule 4 in NOTES.md has the exact limits.
 
-The driver's share of a cycle was measured at about 0.6 µs for 7 joints and 10 µs for 254. To measure it, build bench/main.stet with `stet build` and run it.
+The driver's share of a cycle was measured at about 0.8 µs for 7 joints and 17 µs for 254. To measure it, build bench/main.stet with `stet build` and run it.
 
 ## What's proved
 The driver and the joint are each proved alone, for any bytes and any times. What happens between them, on the cables, is only tested.
@@ -83,5 +83,5 @@ These run on the simulated ring, with drift, jitter, garbled frames, snapping ca
 - That joints whose drift is steady start within 100 ns of each other, and that none starts if one never heard the release.
 - Each limit of starting together, from both sides, at the default settings. instant.tests has what happens at each, except for a link that's faster one way, which the simulation doesn't have.
 - That the arm goes on through any one break, and works again after a repair.
-- That a joint that has restarted doesn't repeat a command.
+- That a joint that has restarted doesn't repeat a command, and isn't given a new one until its clock is aligned again.
 - That no joint starts at the wrong time, or with another's target, when the ring gains a joint. The simulation can't close up a ring that has lost one.

@@ -67,9 +67,11 @@ pub fn Timing.measure(edit self, cables: Wiring, from_a: Lane, from_b: Lane) {
       @measure_one_way(from_a)
       @measure_one_way(from_b)
     }
-    :wrong_count => {}
+    :wrong_count => return
   }
 
+  @check_clocks(from_a)
+  @check_clocks(from_b)
   if cables is :severed(first, last) { @delays[first..=last].fill(none) }
 }
 
@@ -138,6 +140,17 @@ fn Timing.measure_one_way(edit self, lane: Lane) {
     report = lane.report(joint) else return
     passed = Time.of(passed + (@delays[@link_at(lane, hop)] else return)) else return
     @clocks[joint].observe(passed, report.stamp - passed, @settings)
+  }
+}
+
+// A clock can't always be measured, and a joint that has restarted mustn't coast on its old one.
+fn Timing.check_clocks(edit self, lane: Lane) {
+  require lane.joints == @joints
+
+  for joint in 0..@joints {
+    if lane.report(joint) is some(report) {
+      @clocks[joint].check(report.stamp, lane.trip, @settings.tolerance_ns)
+    }
   }
 }
 

@@ -4,7 +4,7 @@
 // a first drift, and later ones average out the jitter.
 
 import ./frame { Offset, Steering, Time }
-import ./jointring { Period, Settings }
+import ./jointring { Period, Settings, Trip }
 
 // The gains stop shrinking after this many samples, so that a change of drift is still followed.
 const memory = 16
@@ -47,6 +47,15 @@ pub fn Tracker.observe(edit self, time: Time, offset: Offset, settings: Settings
     @steering = Steering { time, offset, drift: @steering.drift }
     @samples = 1
   }
+}
+
+// Takes in that the joint's counter read `stamp` at some moment of a frame's trip. That's too vague
+// to steer by, but if the line can't account for it, the line is wrong.
+pub fn Tracker.check(edit self, stamp: Time, trip: Trip, tolerance: u32) {
+  if not @is_settled() { return }
+  earliest = trip.sent + @steering.offset_at(trip.sent) - tolerance
+  latest = trip.received + @steering.offset_at(trip.received) + tolerance
+  if not (earliest <= stamp <= latest) { @samples = 0 }
 }
 
 // Returns none if the line would no longer fit in a frame.
