@@ -303,3 +303,24 @@ fn Rig.expect_one_movement_or_none(edit self) {
     expect node.started_at is some(at) and (at - instant).abs() <= 100
   }
 }
+
+test "while one direction is lost, a clock isn't aligned anew on delays that are wrong" {
+  var rig = Rig.new(Ring.new([Crystal {}, Crystal {}, Crystal {}], [500, 20_000, 500, 20_000]))
+  rig.run(10)
+  if each(true, false) {
+    // Two cables are swapped, so the delays still add up.
+    rig.ring.mend_link(0, 20_000)
+    rig.ring.mend_link(1, 500)
+  } else {
+    // The second restart passes for a drift, which skews the delays on each side of the joint.
+    for wait in [990_000, 200_000] {
+      rig.ring.wait(wait - rig.ring.time % period)
+      rig.ring.restart_joint(1)
+      rig.run()
+    }
+  }
+
+  rig.ring.garble(0, :a, frames: 100)
+  rig.run(10)
+  rig.expect_one_movement_or_none()
+}
