@@ -249,15 +249,17 @@ test "a joint that restarts while its clock can't be measured isn't left behind"
   expect rig.driver.resume() fails :misaligned(1)
 }
 
-// Upsets the ring just before a cycle. Only one direction is ever lost, and for good.
+// Upsets the ring before a cycle. Only one direction is ever lost.
 fn Rig.upset(edit self, lost: End, edit rng: random.Rng) {
-  link = rng.below(4)
-  match rng.below(3) {
-    0 => @ring.break_link(link)
-    else => {
-      for any_link in 0..4 { @ring.mend_link(any_link) }
-      if rng.below(2) == 0 { @ring.garble(link, lost, frames: 100) }
-    }
+  @ring.wait(rng.below(period - @ring.time % period))
+  if rng.below(3) == 0 { @ring.restart_joint(rng.below(3)) }
+  if rng.below(3) == 0 {
+    @ring.break_link(rng.below(4))
+  } else {
+    var delays = List.filled_by(4, link => @ring.delay(link))
+    if rng.below(2) == 0 { rng.shuffle(edit delays) }
+    for link, delay in delays { @ring.mend_link(link, delay) }
+    if rng.below(2) == 0 { @ring.garble(rng.below(4), lost, frames: 100) }
   }
 }
 
@@ -266,12 +268,12 @@ test "whatever happened during a hold, the next movement starts everywhere on ti
 ) {
   var rng = random.new(seed)
   for lost in End.all {
-    var rig = Rig.ready(3, seed)
-    rig.driver.hold()
-    restart_cycle = rng.below(3)
-    for cycle in 0..3 {
+    // The cables differ by more than the tolerance, so none can pass for another.
+    var rig = Rig.new(Ring.typical(3, seed))
+    for link, delay in [500, 3000, 9000, 20_000] { rig.ring.mend_link(link, delay) }
+    rig.run(10)
+    for _ in 0..3 {
       rig.upset(lost, edit rng)
-      if cycle == restart_cycle { rig.ring.restart_joint(rng.below(3)) }
       rig.run()
     }
 
