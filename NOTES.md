@@ -24,6 +24,6 @@
 - `ready` means that every joint has started the last command, and not that it has arrived. A new command replaces the target of a joint that's still moving.
 - A new driver goes on from the highest command number that the joints remember.
 - A joint that's switched on, or has stopped by itself, takes no command until it has been told to hold.
-- A clock that hasn't been measured for nine periods isn't aligned, and nor is one whose timestamp is further than the tolerance outside its frame's trip. While one direction is lost, the known delays are used, as long as they add up to the other frame's trip.
+- A clock that hasn't been measured for nine periods isn't aligned, and nor is one whose timestamp is further than the tolerance outside its frame's trip. While one direction is lost, the known delays are used, as long as they add up to the other frame's trip. They only keep a clock aligned: one that isn't stays that way until the bad cable is mended or unplugged.
 - If the ring gains or loses a joint, its frames count as lost, and it takes a new `Driver.start` to use it. A joint whose slot has moved stops by itself, and for rule 4 the change counts as a restart.
 - Times are nanoseconds below 2^60, which is 36 years, so an adapter should count from its own start and not from 1970.

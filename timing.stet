@@ -125,7 +125,8 @@ fn Timing.measure_joint(edit self, joint: Size, trip: Trip, stamp: Time, gap: In
 }
 
 // When only one frame gets through, the delays that are already known stand in for the other, as
-// long as they still add up to its trip.
+// long as they still add up to its trip. They can do that and still be wrong, which looks like a
+// jump in a clock. So they only keep a clock settled, and never settle one.
 fn Timing.measure_one_way(edit self, lane: Lane) {
   require lane.joints == @joints
 
@@ -139,7 +140,8 @@ fn Timing.measure_one_way(edit self, lane: Lane) {
     joint = frame.slot_at(lane.origin, hop, @joints)
     report = lane.report(joint) else return
     passed = Time.of(passed + (@delays[@link_at(lane, hop)] else return)) else return
-    @clocks[joint].observe(passed, report.stamp - passed, @settings)
+    edit clock = @clocks[joint]
+    if clock.is_settled() { clock.observe(passed, report.stamp - passed, @settings) }
   }
 }
 

@@ -143,6 +143,17 @@ test "the known delays keep clocks aligned while one direction is lost" {
   rig.expect_aligned(within: 25)
 }
 
+test "a clock that jumps with one direction lost is aligned once the cable is mended or pulled" {
+  var rig = settled_rig()
+  rig.ring.garble(4, each(frame.End.all), frames: 100)
+  rig.ring.restart_joint(3)
+  rig.run(20)
+  expect not rig.driver.is_aligned(3) and rig.driver.is_aligned(2)
+  if each(true, false) { rig.ring.mend_link(4) } else { rig.ring.break_link(4) }
+  rig.run(8)
+  rig.expect_aligned(within: 25)
+}
+
 test "clocks aren't trusted on delays that no longer add up" {
   var rig = settled_rig()
   rig.ring.mend_link(2, 5000)
