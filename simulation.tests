@@ -65,3 +65,10 @@ test "each joint starts by its own counter, and its motor turns to the target" {
   ring.wait(50_000)
   expect ring.nodes.map(node => node.position) == [14, 30]
 }
+
+test "a cable that's broken isn't mended by a second break" {
+  var ring = small_ring()
+  ring.break_link(0)
+  ring.break_link(0, after: 5000)
+  expect ring.send(:a).0 is :no_link
+}
