@@ -72,3 +72,17 @@ test "a cable that's broken isn't mended by a second break" {
   ring.break_link(0, after: 5000)
   expect ring.send(:a).0 is :no_link
 }
+
+test "a frame meets every fault that was asked for, in whatever order" (
+  breaks: List<u16>,
+  garbles: List<u8>,
+) {
+  var broken = small_ring(), noisy = small_ring()
+  for after in breaks { broken.break_link(0, after) }
+  for frames in garbles { noisy.garble(1, :b, frames) }
+  for sent in 0..100 {
+    is_broken = breaks.any(after => after <= broken.time)
+    expect (broken.send(:a).0 is :no_link) == is_broken
+    expect (noisy.send(:a).0 is :lost) == garbles.any(frames => frames > sent)
+  }
+}
