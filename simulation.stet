@@ -77,17 +77,19 @@ pub fn Ring.clock_error(self, index: Size) -> Int {
 
 // Breaks a cable, now or after some nanoseconds. A frame that's on it at that moment is lost.
 pub fn Ring.break_link(edit self, link: Size, after: Size = 0) {
-  @links[link].breaks_at = @time + after
+  at = @time + after
+  @links[link].breaks_at = min(at, @links[link].breaks_at else at)
 }
 
-// Puts in a sound cable, with the same delay unless another is given.
+// Puts in a sound cable, with the same delay unless another is given. Only this mends a break.
 pub fn Ring.mend_link(edit self, link: Size, delay: Size? = none) {
   @links[link] = Link { delay: delay else @links[link].delay }
 }
 
 // Flips a bit in each of the next frames that cross a link toward the given end.
 pub fn Ring.garble(edit self, link: Size, toward: End, frames: Size = 1) {
-  @links[link].to_garble[Int(toward)] = frames
+  edit to_garble = @links[link].to_garble[Int(toward)]
+  to_garble = max(to_garble, frames)
 }
 
 // Switches a joint's controller off and on, so that it forgets everything and counts from 0.
