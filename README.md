@@ -61,6 +61,7 @@ The driver and the joint are each proved alone, for any bytes and any times. Wha
 **The driver**
 - A cycle sends a release only if every joint's latest report confirms that command number. A new command's number is higher than any that this driver has used or that the joints last reported.
 - Once the frames come back with a joint left between them, or a joint has missed two cycles in a row, the frames from both ends say "hold" in each later cycle, until a resume.
+- `hold` always starts a hold. Only `resume` ends one, and it does so just when every joint confirmed the hold in the last cycle and counts as aligned.
 - The arm also holds if a joint says that it has stopped by itself, doesn't follow its order or isn't aligned, and no cycle starts a hold for any other cause. After a release, it's `ready` again just when every joint has said that it started.
 - A joint counts as aligned only if its clock, as last measured, was within the tolerance in the settings. That the measurement is right, and that a good clock comes to count as aligned, are only tested.
 - Each frame that a cycle sends is sound, and has each joint's own target and clock setting in that joint's slot. Its watchdog is three of the settings' periods. A movement's instant is seven periods after the cycle that first releases it, and never changes.
@@ -70,6 +71,7 @@ The driver and the joint are each proved alone, for any bytes and any times. Wha
 **A joint**
 - It never applies a command number twice, whatever bytes reach it from either side, for as long as it stays switched on. It applies a command only after a release of that number.
 - It takes every sound frame that has a setpoint for it, and stops if that says "hold". It takes its target and clock setting from the slot that the frame's hop count gives it, and leaves a true report there. If that isn't the slot it had before, it stops until it's told to hold. The frame goes on sound, counted once, and with the others' setpoints and reports as they were.
+- It passes on every sound frame that's on its way back, or that has no slot for it, which stops it. The timestamp that it leaves on the way back is only tested.
 - `poll` applies a released command just when its instant has come on the steered clock, unless the watchdog has run out, which stops the joint. It has nothing to do before `wake_time`. Calling it on time is the firmware's job.
 - A frame with a bad checksum leaves it as it was.
 

@@ -72,6 +72,15 @@ pub fn Joint.pass(edit self, edit bytes: [u8], side: End, now: Time, position: P
         == Report { phase: @phase, command: @accepted.number, position, stamp: now }
   }
 
+  // A sound frame also goes on if it's on its way back, or has no slot for this joint, which stops.
+  claim if frame.read_header(old bytes) is some(sent) {
+    if sent.origin != side {
+      result
+    } else if own_slot(old bytes, side) is none {
+      result and @phase is :tripped
+    }
+  }
+
   // The frame goes on with the same header, counted once, and with the other slots as they were.
   claim if result {
     frame.read_header(old bytes) is some(sent)

@@ -259,19 +259,38 @@ pub fn Driver.state(self) -> State { @arm.state }
 
 // Ends a hold. It's refused unless every joint confirmed the hold in the last cycle, with its clock
 // aligned. No movement that the hold stopped goes on.
-pub fn Driver.resume(edit self) fails Refusal { @arm.resume() }
+pub fn Driver.resume(edit self) fails Refusal {
+  claim if old @state() is :holding(_) {
+    succeeds == every status in @arm.statuses {
+      status.contact is :answered and status.phase is :holding and status.is_aligned
+    }
+  }
+
+  claim @state()
+    == if succeeds and old @state() is :holding(_) { State.ready } else { old @state() }
+
+  @arm.resume()
+}
 
 // Stages a movement, with a target for each joint, and returns its command number. The following
 // cycles release it once every joint has confirmed that number.
 pub fn Driver.move_to(edit self, targets: [Position]) -> u64 fails Refusal {
-  claim if succeeds { @arm.targets == targets and @state() == :staging(result) }
+  claim if succeeds {
+    old @state() is :ready and @arm.targets == targets and @state() == :staging(result)
+  } else {
+    identical(@arm, old @arm)
+  }
 
   @arm.move_to(targets)
 }
 
 // From the next cycle on, tells every joint to stop, and to drop any command that it hasn't
 // started.
-pub fn Driver.hold(edit self) { @arm.hold() }
+pub fn Driver.hold(edit self) {
+  claim @state() is :holding(_)
+
+  @arm.hold()
+}
 
 // Where a joint was in the last cycle, or none if it didn't answer.
 pub fn Driver.position(self, joint: Size) -> Position? {

@@ -139,7 +139,8 @@ fn Timing.measure_one_way(edit self, lane: Lane) {
   for hop in 0..@joints {
     joint = frame.slot_at(lane.origin, hop, @joints)
     report = lane.report(joint) else return
-    passed = Time.of(passed + (@delays[@link_at(lane, hop)] else return)) else return
+    delay = @delays[@link_at(lane, hop)] else panic("every delay was just added up")
+    passed = Time.of(passed + delay) else return
     edit clock = @clocks[joint]
     if clock.is_settled() { clock.observe(passed, report.stamp - passed, @settings) }
   }
