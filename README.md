@@ -84,6 +84,7 @@ These run on the simulated ring, with drift, jitter, garbled frames, snapping ca
 - The delays, to 8 ns, and the clocks, to 25 ns, on seven joints with 4 ns of jitter on each link.
 - That joints whose drift is steady start within 100 ns of each other, and that none starts if one never heard the release.
 - Each limit of starting together, from both sides, at the default settings. instant.tests has what happens at each, except for a link that's faster one way, which the simulation doesn't have.
+- That after restarts, swapped cables or a lost direction, the next movement starts everywhere on time, or nowhere.
 - That the arm goes on through any one break, and works again after a repair.
 - That a joint that has restarted doesn't repeat a command, and isn't given a new one until its clock is aligned again.
 - That no joint starts at the wrong time, or with another's target, when the ring gains a joint. The simulation can't close up a ring that has lost one.

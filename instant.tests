@@ -192,6 +192,40 @@ test "a change of delay that the driver can't see shifts a start by up to a quar
   expect 500 < worst <= 480 * 5 / 4
 }
 
+test "small changes of delay that cancel out are never seen while one direction is lost" {
+  var rig = Rig.new(Ring.new([Crystal {}, Crystal {}], [500, 20_000, 500]))
+  rig.run(30)
+  rig.driver.resume()
+  is_lost = each(false, true)
+  if is_lost { rig.ring.garble(2, :a, frames: 1000) }
+  for step in 1..=100 {
+    rig.ring.mend_link(0, 500 + 50 * step)
+    rig.ring.mend_link(1, 20_000 - 50 * step)
+    rig.run()
+  }
+
+  _ = rig.driver.move_to([1, 2])
+  rig.run(10)
+  expect rig.ring.nodes.map(node => node.started_at)
+    == [139 * period + if is_lost { 5193 } else { 0 }, 139 * period]
+}
+
+// The driver's last cycle comes 4 µs before its tick, with `periods_left` before the instant.
+fn starts_if_the_driver_dies(periods_left: Size) -> List<Size> {
+  var rig = rig_with(periods_left + 1)
+  rig.ring.wait(period - rig.ring.time % period - 4000)
+  with Bus = edit rig.ring { rig.driver.cycle() }
+  rig.ring.wait(10 * period)
+  expect rig.phases() == [:tripped, :tripped, :tripped]
+  rig.starts()
+}
+
+test starts_if_the_driver_dies {
+  4 => [0, 0, 0]
+  3 => [1, 1, 0]
+  2 => [1, 1, 1]
+}
+
 // The ring has one more joint than the driver knows of. It's dead, and so passes for one break.
 fn rig_with_a_dead_joint(joints: Size, dead: Size, seed: Int) -> Rig {
   var ring = Ring.typical(joints + 1, seed)
