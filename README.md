@@ -86,5 +86,5 @@ These run on the simulated ring, with drift, jitter, garbled frames, snapping ca
 - Each limit of starting together, from both sides, at the default settings. instant.tests has what happens at each, except for a link that's faster one way, which the simulation doesn't have.
 - That after restarts, swapped cables or a lost direction, the next movement starts everywhere on time, or nowhere.
 - That the arm goes on through any one break, and works again after a repair.
-- That a joint that has restarted doesn't repeat a command, and isn't given a new one until its clock is aligned again.
+- That a joint that has restarted doesn't repeat a command, and that no movement is released until its clock is aligned again.
 - That no joint starts at the wrong time, or with another's target, when the ring gains a joint. The simulation can't close up a ring that has lost one.
