@@ -1,29 +1,36 @@
 # Notes
 
 ## Open questions
-- **Is a joint unreachable as soon as one frame is lost?** A cable that snaps under a frame loses that frame, and the spec wants commands to go on after a break. So a joint counts as unreachable at once if the frames from both ends came back without it, and otherwise when it has missed two cycles in a row.
-- **What if something fails just before the instant of a released movement?** The spec wants all joints to act at once, but news of a fault takes time, and no protocol can make both sides of a cut agree. So some joints may start without the others, and are then stopped. Rule 4 says when.
-- **How fast can a crystal's drift change?** The spec doesn't say. The clocks are filtered to average out jitter, so a sudden change can put a start outside the tolerance, as rule 4 says. If the real crystals can do that, the period has to be shorter.
-- **Should the arm go on when a cable works in only one direction?** The spec only has breaks. Here a running arm goes on with the delays that it knew, which rule 4's last limit pays for, but `Driver.start` fails and a clock that jumps isn't aligned again. Holding instead would remove that part of the limit. A cable that only loses frames isn't located, and if it loses them both ways, the arm holds.
-- **Is each link as fast in both directions?** Timestamps can't show that it isn't. A link that's 2,000 ns slower one way puts the joints beyond it 1,000 ns out, and they count as aligned. If real links can differ so, they need calibrating.
-- **Should a whole ring be driven from one end only?** Here both ends send in every cycle, so that a break costs no time and every cycle measures the delays anew.
+- **Where does a joint "stand" when it's near its last target, but not on it?** An arm that has arrived may still be closing the last of the allowance. Here the first leg runs from the last target, which is where the joint is being driven, and its speed is judged from there. After a hold there's no target, so the speed is judged from the joint's last report, and the joint sets out from where it is when the leg is staged. If something pushes it in between, the leg is longer or shorter by that much, and beyond the allowance the joint has strayed.
+- **Which fault is named when one joint of a waypoint is too fast and a higher one is out of range?** Here it's the lower joint, so "range before speed" only decides between one joint's two faults. A waypoint with the wrong number of targets, or else a bad time, is refused for that, and names no joint.
 
 ## Rules that must always hold
 1. The arm is never told to move until every joint has confirmed the same command number.
 2. No joint applies a command twice, whichever directions its frames come from.
 3. If any joint is unreachable, every joint that can be reached is told to hold, until the operator resumes.
-4. All joints start a movement at the same instant, each to within the clock tolerance, or none does. That takes cycles that are on time, which the driver doesn't check, and it stops at these limits:
+4. All joints start a movement, or a leg of a path, at the same instant, each to within the clock tolerance, or none does. That takes cycles that are on time, which the driver doesn't check, and it stops at these limits:
    - **A late fault.** A joint that misses the first two cycles of the release, or that restarts or is cut off five periods or more before the instant, cancels the movement everywhere, whatever frames are lost. So does a hold that's asked for three periods or more before it. After that, some joints may start without the others. If no frame is lost, that takes a restart in the last two periods, a cut in the last three, or a hold whose frames are under way at the instant. The arm then holds, and every joint has stopped within five periods of the instant. A driver whose last cycle is three periods before the instant can split the joints too, as their watchdogs run out on either side of it.
    - **A jump in a crystal's drift.** It shifts that joint's start by up to four times what it adds in a period, and the arm may hold too late to cancel that, or not at all. So the default settings allow a jump of 120 parts per million, while the clock is measured in every cycle. If it goes unmeasured for nine periods, it's twelve times, and 40 parts per million.
    - **A delay that can't be measured.** A link has to be as fast in both directions. And while one direction is lost, a change in a link's delay that's within the tolerance passes for a change in the clocks, and shifts starts by up to a quarter more than its size. Such changes can add up without limit, if those in other links cancel them.
 5. One broken cable is located, and doesn't stop the arm.
-6. A cycle sends one frame in each direction, and allocates nothing.
+6. A cycle sends one frame in each direction, and nothing allocates once the driver has started.
 7. A damaged frame never moves a joint, and never crashes a joint or the driver.
+8. Until it's stopped, every joint on a path is driven to the same fraction of the same leg at the same instant, to within the clock tolerance and one count. Rule 4's limits apply.
+9. No command outside a joint's range, and no leg above its top speed, is ever sent.
+10. Each leg is a command of its own, so rules 1 to 4 apply to it. It's released at least seven periods ahead, for the instant that the leg before it ends, or the arm holds. It never starts late.
+11. A joint that reports from further than the allowance off its path holds the arm. Any hold drops the rest of the path.
 
 ## Other rules
-- A hold goes out in the cycle after the one that found the fault, since a cycle has only one frame for each direction.
+- A joint is unreachable at once if the frames from both ends came back without it, and otherwise when it has missed two cycles in a row.
+- A running arm goes on over a cable that works in only one direction, but `Driver.start` fails on one. A cable that only loses frames isn't located, and if it loses them both ways, the arm holds.
+- A hold goes out in the cycle after the one that found the fault, since a cycle has only one frame for each direction. A path that's late is found before the frames leave, so that hold goes out at once.
 - A hold keeps its first reason. It drops any command that hasn't started, and that number isn't used again.
-- `ready` means that every joint has started the last command, and not that it has arrived. A new command replaces the target of a joint that's still moving.
+- After a plain move, `ready` means that every joint has started it, and not that it has arrived. A new move replaces the target of a joint that's still moving. Top speeds and straying don't apply to plain moves.
+- A path takes a command number for each of its legs when it's accepted, whether or not they all run.
+- An arm that's holding, is busy or hasn't arrived says so before it looks at a path, and one that's holding or busy says so before it looks at a move's range.
+- A joint that stands outside its range may be moved or led back into it.
+- Straying is judged from a path's acceptance until the arm is `ready`, by each joint's newest report in a cycle. Before the first leg, the path has the joint where that leg begins. Any other fault in the same cycle is named first, and then the lowest joint that strayed.
+- The joints needn't report a leg's start, or the path's end, in the same cycle. A leg that a hold stops before every joint has reported it doesn't count as started, even if they have all moved along it.
 - A new driver goes on from the highest command number that the joints remember.
 - A joint that's switched on, or has stopped by itself, takes no command until it has been told to hold.
 - A clock that hasn't been measured for nine periods isn't aligned, and nor is one whose timestamp is further than the tolerance outside its frame's trip. While one direction is lost, the known delays are used, as long as they add up to the other frame's trip. They only keep a clock aligned: one that isn't stays that way until the bad cable is mended or unplugged.
