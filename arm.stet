@@ -2,6 +2,8 @@
 // holds. It knows nothing of frames or cables.
 
 import ./frame { JointCount, Order, Phase, Position, Report, StartTime }
+import ./jointring { Settings }
+import ./limits { Limits }
 
 must not panic
 
@@ -38,6 +40,7 @@ pub type Refusal =
   | out_of_numbers
   | not_confirmed(Size)
   | misaligned(Size)
+  | out_of_range(Size)
 
 pub Refusal is Shown {
   fn text(self) -> Text {
@@ -48,6 +51,7 @@ pub Refusal is Shown {
       :out_of_numbers => "every command number has been used"
       :not_confirmed(joint) => "joint {joint} didn't confirm the hold in the last cycle"
       :misaligned(joint) => "joint {joint}'s clock isn't aligned"
+      :out_of_range(joint) => "joint {joint}'s target is out of its range"
     }
   }
 }
@@ -75,8 +79,9 @@ pub type Arm {
   pub readonly state: State = :holding(:starting),
   pub readonly statuses: List<Status>,
   pub readonly targets: List<Position>,
+  pub readonly limits: List<Limits>,
   last_number: u64 = 0,
-} where targets.size == statuses.size
+} where targets.size == statuses.size and limits.size == statuses.size
   // A movement is released only while every joint confirms its number.
   claim if @state is :released(number, _) {
     every status in @statuses { status.confirms(number) }
@@ -90,8 +95,14 @@ pub type Arm {
   // A number that has been used is never forgotten.
   claim every method { @last_number >= old @last_number }
 
-pub fn Arm.new(joints: JointCount) -> Arm {
-  Arm { statuses: List.filled(joints, Status {}), targets: List.filled(joints, i32(0)) }
+pub fn Arm.new(joints: JointCount, settings: Settings = Settings {}) -> Arm {
+  require settings.fits(joints)
+
+  Arm {
+    statuses: List.filled(joints, Status {}),
+    targets: List.filled(joints, i32(0)),
+    limits: settings.limits else List.filled(joints, Limits {}),
+  }
 }
 
 pub fn Arm.hold(edit self) {
@@ -133,6 +144,9 @@ pub fn Arm.move_to(edit self, targets: [Position]) -> u64 fails Refusal {
   if targets.size != @targets.size { fail :wrong_target_count }
   if @state is :holding(_) { fail :holding }
   if @state is not :ready { fail :busy }
+  for joint, target in targets {
+    if not @limits[joint].has(target) { fail :out_of_range(joint) }
+  }
 
   // The joints may remember numbers from an earlier driver.
   var newest = @last_number

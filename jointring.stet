@@ -7,6 +7,7 @@ pub module
 import ./arm { Arm, News }
 import ./frame { JointCount, Report, Setpoint }
 import ./lane { Lane }
+import ./limits
 import ./timing { Timing }
 import ./wiring
 
@@ -24,6 +25,7 @@ const watchdog_periods = 3
 const lead_periods = 2 * watchdog_periods + 1
 
 pub type End = frame.End
+pub type Limits = limits.Limits
 pub type Position = frame.Position
 pub type Reason = arm.Reason
 pub type Refusal = arm.Refusal
@@ -41,6 +43,12 @@ pub data Settings {
   // How many joints the arm should have. A broken ring can't be started without it, since a second
   // break could be hiding some.
   joints: JointCount? = none,
+
+  limits: List<Limits>? = none,  // One for each joint. Without them, each has `Limits {}`.
+}
+
+internal fn Settings.fits(self, joints: JointCount) -> Bool {
+  @limits is none or @limits?.size == joints
 }
 
 // When a frame left the driver, and when it came back.
@@ -56,7 +64,14 @@ pub port Bus {
   exchange(end: End, edit bytes: [u8]) -> back(Trip) | no_link | lost
 }
 
-pub type StartError = no_answer | no_joints | too_many_joints | broken_ring | wrong_count(u8)
+pub type StartError =
+  | no_answer
+  | no_joints
+  | too_many_joints
+  | broken_ring
+  | wrong_count(u8)
+  | wrong_limit_count(u8)
+  | empty_range(Size)
 
 pub StartError is Shown {
   fn text(self) -> Text {
@@ -66,6 +81,8 @@ pub StartError is Shown {
       :too_many_joints => "the ring has more than {frame.max_joints} joints"
       :broken_ring => "the ring is broken, so the settings must say how many joints it has"
       :wrong_count(found) => "found {found} joints, which isn't the number in the settings"
+      :wrong_limit_count(joints) => "the settings need limits for each of the {joints} joints"
+      :empty_range(joint) => "joint {joint}'s range is empty"
     }
   }
 }
@@ -110,6 +127,10 @@ pub fn Driver.start(settings: Settings = Settings {}) -> Driver fails StartError
   cables = wiring.locate(joints, from_a, from_b)
   if cables is :wrong_count { fail :wrong_count(u8(counted)) }
   if joints == 0 { fail :no_joints }
+  if not settings.fits(joints) { fail :wrong_limit_count(u8(joints)) }
+  if settings.limits is some(given) and given.find_where(one => one.low > one.high) is some(joint) {
+    fail :empty_range(joint)
+  }
 
   Driver {
     joint_count: joints,
@@ -118,7 +139,7 @@ pub fn Driver.start(settings: Settings = Settings {}) -> Driver fails StartError
     from_a: Lane.new(:a, joints),
     from_b: Lane.new(:b, joints),
     news: List.filled(joints, News {}),
-    arm: Arm.new(joints),
+    arm: Arm.new(joints, settings),
     timing: Timing.new(joints, settings),
   }
 }
