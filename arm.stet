@@ -61,11 +61,12 @@ pub data News { report: Report? = none, is_aligned: Bool = false }
 
 pub type Contact = answered | missed | unreachable
 
-// `phase` and `command` are from the joint's latest report.
+// `phase`, `command` and `position` are from the joint's latest report.
 pub data Status {
   contact: Contact = :unreachable,
   phase: Phase = :tripped,
   command: u64 = 0,
+  position: Position = 0,
   is_aligned: Bool = false,
 }
 
@@ -75,11 +76,16 @@ pub fn Status.confirms(self, number: u64) -> Bool {
 
 fn Status.is_holding(self) -> Bool { @contact is :answered and @phase is :holding }
 
+// What the joints were last sent to. A hold leaves them nothing.
+pub type Aim = nothing | targets
+
 pub type Arm {
   pub readonly state: State = :holding(:starting),
+  pub readonly aim: Aim = :nothing,
   pub readonly statuses: List<Status>,
   pub readonly targets: List<Position>,
   pub readonly limits: List<Limits>,
+  pub readonly allowance: u32,
   last_number: u64 = 0,
 } where targets.size == statuses.size and limits.size == statuses.size
   // A movement is released only while every joint confirms its number.
@@ -92,6 +98,9 @@ pub type Arm {
     every status in @statuses { status.contact is not :unreachable and status.is_aligned }
   }
 
+  // A hold leaves no target.
+  claim if @state is :holding(_) { @aim is :nothing }
+
   // A number that has been used is never forgotten.
   claim every method { @last_number >= old @last_number }
 
@@ -102,13 +111,33 @@ pub fn Arm.new(joints: JointCount, settings: Settings = Settings {}) -> Arm {
     statuses: List.filled(joints, Status {}),
     targets: List.filled(joints, i32(0)),
     limits: settings.limits else List.filled(joints, Limits {}),
+    allowance: settings.allowance,
   }
 }
 
 pub fn Arm.hold(edit self) {
   claim @state is :holding(_)
 
-  if @state is not :holding(_) { @state = :holding(:requested) }
+  if @state is not :holding(_) { @stop(:requested) }
+}
+
+inline fn Arm.stop(edit self, reason: Reason) {
+  @state = :holding(reason)
+  @aim = :nothing
+}
+
+pub fn Arm.has_arrived(self) -> Bool {
+  if @state is not :ready { return false }
+  for joint, status in @statuses {
+    if status.contact is not :answered { return false }
+    if @aim is not :nothing and not @is_near(status.position, @targets[joint]) { return false }
+  }
+
+  true
+}
+
+fn Arm.is_near(self, position: Position, wanted: Position) -> Bool {
+  (Int(position) - wanted).abs() <= @allowance
 }
 
 pub fn Arm.resume(edit self) fails Refusal {
@@ -154,6 +183,7 @@ pub fn Arm.move_to(edit self, targets: [Position]) -> u64 fails Refusal {
   number = newest.checked_add(1) else fail :out_of_numbers
 
   @targets.copy_from(targets)
+  @aim = :targets
   @last_number = number
   @state = :staging(number)
   number
@@ -228,7 +258,7 @@ pub fn Arm.update(edit self, news: [News], is_severed: Bool) {
 
   if @state is :holding(_) { return }
   if first_fault is some(reason) {
-    @state = :holding(reason)
+    @stop(reason)
   } else if @state is :released(_, _) and @statuses.all(status => status.phase is :started) {
     @state = :ready
   }
@@ -241,6 +271,7 @@ pub spec fn reflects(status: Status, earlier: Status, news: News, is_severed: Bo
     status.contact is :answered
       and status.phase == report.phase
       and status.command == report.command
+      and status.position == report.position
   } else {
     status.contact is not :answered
       and status.phase == earlier.phase
@@ -267,7 +298,8 @@ spec fn is_in_order(status: Status, state: State) -> Bool {
 fn updated(status: Status, news: News, is_severed: Bool) -> Status {
   is_aligned = news.is_aligned
   if news.report is some(report) {
-    return Status { contact: :answered, phase: report.phase, command: report.command, is_aligned }
+    Report { phase, command, position, .. } = report
+    return Status { contact: :answered, phase, command, position, is_aligned }
   }
 
   has_second_chance = status.contact is :answered and not is_severed

@@ -224,3 +224,41 @@ test "the largest ring moves together, whole or broken" {
     expect node.starts == 1 and node.started_at is some(at) and (at - 19_000_000).abs() <= 100
   }
 }
+
+test "a plain move is ready once it has started, and has arrived once every joint is there" {
+  var rig = Rig.ready(3)
+  _ = rig.driver.move_to([50_000, 5000, 500])
+  rig.run_through(-1)
+  expect rig.driver.state() is :released(_, _) and not rig.driver.has_arrived()
+  rig.run_through(0)
+  expect rig.driver.state() is :ready
+  rig.run_through(49)
+  expect not rig.driver.has_arrived()
+  rig.run_through(50)
+  expect rig.driver.has_arrived()
+}
+
+test "a joint has arrived up to the allowance from its target, and no further" {
+  (settings, allowance) = each((Settings {}, 100), (Settings { allowance: 0 }, 0))
+  beyond = each(0, 1)
+  var rig = Rig.ready(3, settings: settings)
+  rig.ring.jam_motor(2)
+  _ = rig.driver.move_to([5, 5, i32(each(-1, 1) * (allowance + beyond))])
+  rig.run(12)
+  expect rig.driver.state() is :ready and rig.driver.has_arrived() == (beyond == 0)
+}
+
+test "after a hold any answer counts as arrival, but a missed cycle doesn't" {
+  var rig = Rig.ready(3)
+  _ = rig.driver.move_to([50_000, 5000, 500])
+  rig.run(12)
+  rig.driver.hold()
+  rig.run()
+  expect not rig.driver.has_arrived()
+  rig.driver.resume()
+  expect rig.driver.has_arrived()
+
+  for toward in frame.End.all { rig.ring.garble(1, toward) }
+  rig.run()
+  expect rig.driver.state() is :ready and not rig.driver.has_arrived()
+}

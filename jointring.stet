@@ -45,6 +45,7 @@ pub data Settings {
   joints: JointCount? = none,
 
   limits: List<Limits>? = none,  // One for each joint. Without them, each has `Limits {}`.
+  allowance: u32 = 100,          // How many counts a joint may be from where it should be.
 }
 
 internal fn Settings.fits(self, joints: JointCount) -> Bool {
@@ -277,6 +278,10 @@ fn answer(cables: Wiring, from_a: Lane, from_b: Lane, joint: Size) -> Report? {
 }
 
 pub fn Driver.state(self) -> State { @arm.state }
+
+// Whether the arm is ready, and in the last cycle every joint answered from within the allowance of
+// its last target. A hold leaves no target, so after one any answer will do.
+pub fn Driver.has_arrived(self) -> Bool { @arm.has_arrived() }
 
 // Ends a hold. It's refused unless every joint confirmed the hold in the last cycle, with its clock
 // aligned. No movement that the hold stopped goes on.

@@ -27,6 +27,14 @@ pub fn Rig.ready(joints: Size, seed: Int = 0, settings: Settings = Settings {}) 
   rig
 }
 
+// When the first command of a rig that's just become ready starts, in periods.
+pub const first_start = 19
+
+// Runs the cycle that's due that many periods after the first command's start, and all before it.
+pub fn Rig.run_through(edit self, periods: Int) {
+  @run(first_start + periods - @ring.time / @period)
+}
+
 pub fn Rig.positions(self) -> List<i32> { @ring.nodes.map(node => node.position) }
 
 pub fn Rig.starts(self) -> List<Size> { @ring.nodes.map(node => node.starts) }

@@ -29,6 +29,7 @@ pub type Node {
   pub readonly starts: Size = 0,          // How many times it has applied a command.
   pub readonly started_at: Time? = none,  // When it last did so.
   pub readonly started_command: u64 = 0,  // Which one that was. A restart doesn't clear this.
+  is_jammed: Bool = false,
   crystal: Crystal,
   epoch: Time = 0,  // When its counter read `crystal.start`.
   time: Time = 0,   // It has been simulated up to here.
@@ -109,6 +110,11 @@ pub fn Ring.set_drift(edit self, index: Size, drift_ppb: DriftPpb) {
   node.epoch = @time
 }
 
+// Stops a joint's motor where it is, whatever its controller asks for, until it's freed.
+pub fn Ring.jam_motor(edit self, index: Size) { @nodes[index].set_jammed(true, @time) }
+
+pub fn Ring.free_motor(edit self, index: Size) { @nodes[index].set_jammed(false, @time) }
+
 // Lets time pass until the next multiple of `period`, as a driver's timer would.
 pub fn Ring.wait_for_tick(edit self, period: Size) {
   require period > 0
@@ -171,6 +177,11 @@ fn Node.time_of(self, count: Int) -> i128 {
   (i128(count - @crystal.start) * billion + rate - 1) / rate + @epoch
 }
 
+fn Node.set_jammed(edit self, is_jammed: Bool, time: Time) {
+  @run_until(time)
+  @is_jammed = is_jammed
+}
+
 fn Node.pass(edit self, edit bytes: [u8], side: End, time: Time) -> Bool {
   @run_until(time)
   @controller.pass(edit bytes, side, @counter(time), @position)
@@ -190,7 +201,7 @@ fn Node.run_until(edit self, time: Time) {
 }
 
 fn Node.turn_motor_until(edit self, time: Time) {
-  if @controller.goal is some(goal) {
+  if not @is_jammed and @controller.goal is some(goal) {
     reach = time / ns_per_count - @time / ns_per_count
     @position = i32(Int(goal).clamp(Int(@position) - reach, Int(@position) + reach))
   }

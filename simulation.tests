@@ -66,6 +66,18 @@ test "each joint starts by its own counter, and its motor turns to the target" {
   expect ring.nodes.map(node => node.position) == [14, 30]
 }
 
+test "a jammed motor stands still, and makes up no time when it's freed" {
+  var ring = small_ring()
+  for order in [Order.hold, :stage(1), :release(1, 11_000)] { _ = ring.send(:a, order) }
+  ring.wait_for_tick(10_000)
+  ring.jam_motor(0)
+  ring.wait(10_000)
+  expect ring.nodes.map(node => node.position) == [4, 10]
+  ring.free_motor(0)
+  ring.wait(10_000)
+  expect ring.nodes.map(node => node.position) == [14, 20]
+}
+
 test "a cable that's broken isn't mended by a second break" {
   var ring = small_ring()
   ring.break_link(0)
