@@ -26,6 +26,9 @@ pub type Time = Int where 0 <= it < 1 << 60
 // A time on the driver's clock that may still lie ahead.
 pub type StartTime = Int where 0 <= it < 1 << 61
 
+// How long a leg of a path takes. The limit is a million of the longest periods.
+pub type LegTime = Int where 1 <= it <= 1_000_000_000_000_000
+
 pub type Offset = Int where -(1 << 61) <= it <= 1 << 61
 
 // A joint's angle, in the counts of its encoder.
@@ -38,8 +41,9 @@ pub fn End.opposite(self) -> End {
   if self is :a { :b } else { :a }
 }
 
-// What a frame tells every joint. A u64 is a command number.
-pub type Order = hold | carry_on | stage(u64) | release(u64, StartTime)
+// What a frame tells every joint. A u64 is a command number. A plain move goes as fast as the motor
+// can, and a leg takes the given time.
+pub type Order = hold | carry_on | stage(u64) | stage_leg(u64, LegTime) | release(u64, StartTime)
 
 // The part of the header that no joint changes.
 pub data Header {
@@ -58,6 +62,12 @@ pub fn Steering.offset_at(self, time: StartTime) -> Int {
   claim -(1 << 62) < result < 1 << 62
 
   @offset + Int((i128(time - @time) * i128(@drift) + (1 << 31)) >> 32)
+}
+
+// The time on the driver's clock at which the joint's counter reads this.
+pub fn Steering.time_at(self, counter: Time) -> Int {
+  counted = counter - @offset - @time
+  @time + Int(i128(counted) * (1 << 32) / ((1 << 32) + Int(@drift)))
 }
 
 pub data Setpoint { target: Position, steering: Steering }
@@ -101,11 +111,12 @@ pub fn write_header(edit frame: [u8], header: Header) {
     read_setpoint(frame, slot) == read_setpoint(old frame, slot)
   }
 
-  (code, command, start) = match header.order {
+  (code, command, timing) = match header.order {
     :hold => (u8(0), u64(0), u64(0))
     :carry_on => (u8(1), u64(0), u64(0))
     :stage(number) => (u8(2), number, u64(0))
     :release(number, at) => (u8(3), number, u64(at))
+    :stage_leg(number, duration) => (u8(4), number, u64(duration))
   }
 
   frame[0] = code
@@ -115,7 +126,7 @@ pub fn write_header(edit frame: [u8], header: Header) {
   frame.store_le32(4, header.watchdog)
   frame.store_le64(8, u64(header.time))
   frame.store_le64(16, command)
-  frame.store_le64(24, start)
+  frame.store_le64(24, timing)
 }
 
 // Returns none for a frame that's damaged, or isn't one of ours.
@@ -147,6 +158,7 @@ pub fn read_order(frame: [u8]) -> Order? {
     1 => :carry_on
     2 => :stage(frame.load_le64(16))
     3 => :release(frame.load_le64(16), try StartTime.of(frame.load_le64(24)))
+    4 => :stage_leg(frame.load_le64(16), try LegTime.of(frame.load_le64(24)))
     else => none
   }
 }

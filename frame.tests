@@ -77,3 +77,18 @@ test "steering follows the drift in both directions" {
   steering = Steering { time: 1 << 32, offset: 500, drift: -100 }
   expect steering.offset_at(0) == 600 and steering.offset_at(3 << 32) == 300
 }
+
+test "steering turns a counter back into the driver's time, however old it is" {
+  steering = Steering { time: 1 << 40, offset: 1 << 50, drift: each(i32(-9_000_000), 0, 430_000) }
+  time = each(0, 1 << 40, (1 << 40) + 3_000_001, 1 << 59)
+  expect (steering.time_at(time + steering.offset_at(time)) - time).abs() <= 1
+}
+
+test "a leg's time goes where a release has its instant, and can't be 0" {
+  var frame = blank(0)
+  write_header(edit frame, Header { order: :stage_leg(5, 6), origin: :a, time: 1, watchdog: 1 })
+  expect frame[0] == 4 and frame.le64(16) == 5 and frame.le64(24) == 6
+  frame[24] = 0
+  seal(edit frame)
+  expect read_header(frame) is none
+}

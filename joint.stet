@@ -1,27 +1,34 @@
 // A joint controller's side of the protocol. It uses no clock or device of its own: the firmware
-// hands it each frame, calls `poll` at its `wake_time`, and drives the motor to its `goal`.
+// hands it each frame, calls `poll` at its `wake_time`, and keeps driving the motor to its
+// `goal_at` the present time.
 
 pub module
 
-import ./frame { End, Order, Phase, Position, Report, StartTime, Steering, Time }
+import ./frame { End, LegTime, Order, Phase, Position, Report, StartTime, Steering, Time }
+import ./leg { Leg }
 
 must not panic
 
-pub data Command { number: u64, target: Position }
+// A leg has a ramp, and a plain move has none.
+pub data Command { number: u64, target: Position, ramp: Ramp? = none }
+
+pub data Ramp { from: Position, duration: LegTime }
 
 pub type Joint {
   pub readonly phase: Phase = :tripped,
-  pub readonly goal: Position? = none,  // Where to drive to. With none, hold still.
+  pub readonly goal: Position? = none,  // Where the movement ends. With none, hold still.
   pub readonly applied: u64 = 0,        // The number of the last command that was applied.
   pub readonly accepted: Command = Command { number: 0, target: 0 },
   pub readonly steering: Steering = Steering {},
-  slot: Size = 0,  // Where its last setpoint was in the frame.
+  leg: Leg? = none,  // The way to the goal, unless that was a plain move.
+  slot: Size = 0,    // Where its last setpoint was in the frame.
   start: StartTime = 0,
   silence_limit: Int = 0,  // When the watchdog trips, on the joint's counter.
 }
   claim @applied <= @accepted.number
   claim if @phase is :staged | :released { @applied < @accepted.number }
   claim if @phase is :tripped | :holding { @goal is none }
+  claim if @leg is some(leg) { @goal == leg.to }
 
 // A joint that has just been switched on. It holds still until a driver has taken charge of it.
 pub fn Joint.new() -> Joint {
@@ -36,6 +43,7 @@ pub fn Joint.new() -> Joint {
 pub fn Joint.pass(edit self, edit bytes: [u8], side: End, now: Time, position: Position) -> Bool {
   claim never allocates
   claim @applied == old @applied and (@goal == old @goal or @goal is none)
+  claim @leg == old @leg or @goal is none
   claim if @phase is :released { @accepted == old @accepted }
   claim if frame.read_header(old bytes) is none { not result and identical(self, old self) }
 
@@ -67,7 +75,7 @@ pub fn Joint.pass(edit self, edit bytes: [u8], side: End, now: Time, position: P
       and @silence_limit == now + sent.watchdog
       and @slot == slot
       and @steering == setpoint.steering
-      and @has_obeyed(old self, sent.order, setpoint.target, now)
+      and @has_obeyed(old self, sent.order, setpoint.target, now, position)
       and frame.read_report(bytes, slot)
         == Report { phase: @phase, command: @accepted.number, position, stamp: now }
   }
@@ -129,7 +137,7 @@ pub fn Joint.pass(edit self, edit bytes: [u8], side: End, now: Time, position: P
     @slot = slot
 
     @steering = setpoint.steering
-    @obey(header.order, setpoint.target, now)
+    @obey(header.order, setpoint.target, now, position)
 
     report = Report { phase: @phase, command: @accepted.number, position, stamp: now }
     frame.write_report(edit bytes, slot, report)
@@ -150,7 +158,14 @@ spec fn own_slot(bytes: [u8], origin: End) -> Size? {
 
 // What an order does to a joint. One that has tripped, or should have by now, only hears a hold.
 // So does one that's offered another slot than before.
-spec fn Joint.has_obeyed(self, earlier: Joint, order: Order, target: Position, now: Time) -> Bool {
+spec fn Joint.has_obeyed(
+  self,
+  earlier: Joint,
+  order: Order,
+  target: Position,
+  now: Time,
+  position: Position,
+) -> Bool {
   keeps_command = @accepted == earlier.accepted
   if order is :hold { return keeps_command and @phase is :holding }
   if earlier.phase is :tripped or now >= earlier.silence_limit or @slot != earlier.slot {
@@ -159,6 +174,9 @@ spec fn Joint.has_obeyed(self, earlier: Joint, order: Order, target: Position, n
 
   if order is :stage(number) and number > earlier.accepted.number {
     @phase is :staged and @accepted == Command { number, target }
+  } else if order is :stage_leg(number, duration) and number > earlier.accepted.number {
+    ramp = Ramp { from: earlier.goal else position, duration }
+    @phase is :staged and @accepted == Command { number, target, ramp } and @goal == earlier.goal
   } else if order is :release(number, start)
       and earlier.phase is :staged
       and number == earlier.accepted.number {
@@ -171,13 +189,14 @@ spec fn Joint.has_obeyed(self, earlier: Joint, order: Order, target: Position, n
 
 // An order that's repeated, from either direction, changes nothing. A hold keeps the accepted
 // number, so a command that it canceled can never be staged or released again.
-fn Joint.obey(edit self, order: Order, target: Position, now: Time) {
+fn Joint.obey(edit self, order: Order, target: Position, now: Time, position: Position) {
   match order {
     :hold => @stop(:holding)
     :carry_on => {}
-    :stage(number) => if @phase is not :tripped and number > @accepted.number {
-      @accepted = Command { number, target }
-      @phase = :staged
+    :stage(number) => @stage(Command { number, target })
+    :stage_leg(number, duration) => {
+      // A leg is staged while the one before it is still running, and begins where that one ends.
+      @stage(Command { number, target, ramp: Ramp { from: @goal else position, duration } })
     }
     :release(number, start) => if @phase is :staged and number == @accepted.number {
       @start = start
@@ -186,15 +205,32 @@ fn Joint.obey(edit self, order: Order, target: Position, now: Time) {
   }
 }
 
+fn Joint.stage(edit self, command: Command) {
+  if @phase is not :tripped and command.number > @accepted.number {
+    @accepted = command
+    @phase = :staged
+  }
+}
+
 fn Joint.stop(edit self, phase: Phase) {
   require phase is :tripped | :holding
 
   @goal = none
+  @leg = none
   @phase = phase
 }
 
 // The instant of the released movement, on the joint's counter.
 fn Joint.local_start(self) -> Int { @start + @steering.offset_at(@start) }
+
+// Where to drive the motor when the joint's counter reads `now`. With none, hold still. On a leg
+// this changes between frames too, so ask on every step of the motor's loop, after any `poll`.
+pub fn Joint.goal_at(self, now: Time) -> Position? {
+  claim never allocates
+  claim (result is none) == (@goal is none)
+
+  if @leg is some(leg) { leg.position_at(@steering.time_at(now)) } else { @goal }
+}
 
 // When `poll` next has something to do, on the joint's counter. Each `pass` and `poll` changes it.
 pub fn Joint.wake_time(self) -> Int? {
@@ -227,7 +263,16 @@ pub fn Joint.poll(edit self, now: Time) -> Command? {
       and old @applied < command.number
       and @applied == command.number
   } else {
-    @applied == old @applied and (@goal == old @goal or @goal is none)
+    @applied == old @applied and (@goal == old @goal and @leg == old @leg or @goal is none)
+  }
+
+  // A leg is timed from its released instant, and not from the call that noticed it.
+  claim if result is some(command) {
+    if command.ramp is some(Ramp { from, duration }) {
+      @leg == Leg { from, to: command.target, start: old @start, duration }
+    } else {
+      @leg is none
+    }
   }
 
   if now >= @silence_limit { @stop(:tripped) }
@@ -236,5 +281,11 @@ pub fn Joint.poll(edit self, now: Time) -> Command? {
   @phase = :started
   @applied = @accepted.number
   @goal = @accepted.target
+  @leg = if @accepted.ramp is some(Ramp { from, duration }) {
+    Leg { from, to: @accepted.target, start: @start, duration }
+  } else {
+    none
+  }
+
   @accepted
 }

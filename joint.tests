@@ -131,3 +131,45 @@ test "a frame whose slot already holds a report is dropped" {
   expect not joint.pass(edit bytes, :a, 30, 0)
   expect joint == released_joint()
 }
+
+// It stood at 10, and goes to 70 while its counter runs from 150 to 750.
+fn joint_on_a_leg() -> Joint {
+  var joint = Joint.new(), bytes = frame_for(:stage_leg(1, 600))
+  joint.hear(:hold, 0)
+  expect joint.pass(edit bytes, :a, 10, position: 10)
+  joint.hear(:stage_leg(1, 900), 15, :b, target: 99)
+  joint.hear(:release(1, 100), 20)
+  expect joint.goal_at(149) is none
+
+  // The firmware is slow to poll, which doesn't shift the leg.
+  expect joint.poll(170) is not none
+  joint
+}
+
+test "a leg runs from where the joint stood, on the steered clock" {
+  joint = joint_on_a_leg()
+  expect [170, 450, 750, 900].map(now => joint.goal_at(now)) == [12, 40, 70, 70]
+}
+
+test "the next leg is staged and released during this one, and begins where it ends" {
+  var joint = joint_on_a_leg()
+  joint.hear(:stage_leg(2, 200), 200, target: -30)
+  expect joint.goal_at(250) == 20
+  joint.hear(:release(2, 700), 300)
+  expect joint.poll(650) is none and joint.goal_at(650) == 60
+  expect joint.poll(750)?.number == 2
+  expect [750, 850, 950].map(now => joint.goal_at(now)) == [70, 20, -30]
+}
+
+test "a plain move after a leg goes straight to its target" {
+  var joint = joint_on_a_leg()
+  joint.hear(:stage(2), 800, target: 5)
+  joint.hear(:release(2, 800), 810)
+  expect joint.poll(850) is not none and joint.goal_at(850) == 5
+}
+
+test "a hold or a silence stops a leg" {
+  var joint = joint_on_a_leg()
+  if each(true, false) { joint.hear(:hold, 400) } else { _ = joint.poll(1020) }
+  expect joint.goal_at(1020) is none
+}

@@ -201,7 +201,7 @@ fn Node.run_until(edit self, time: Time) {
 }
 
 fn Node.turn_motor_until(edit self, time: Time) {
-  if not @is_jammed and @controller.goal is some(goal) {
+  if not @is_jammed and @controller.goal_at(@counter(time)) is some(goal) {
     reach = time / ns_per_count - @time / ns_per_count
     @position = i32(Int(goal).clamp(Int(@position) - reach, Int(@position) + reach))
   }

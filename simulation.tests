@@ -66,6 +66,15 @@ test "each joint starts by its own counter, and its motor turns to the target" {
   expect ring.nodes.map(node => node.position) == [14, 30]
 }
 
+test "a motor keeps to a leg between frames" {
+  var ring = Ring.new([Crystal {}, Crystal {}], [100, 200, 400])
+  for order in [Order.hold, :stage_leg(1, 60_000), :release(1, 10_000)] { _ = ring.send(:a, order) }
+  for position in [0, 5, 10, 15, 20, 25, 30, 30] {
+    ring.wait_for_tick(10_000)
+    expect ring.nodes.all(node => node.position == position)
+  }
+}
+
 test "a jammed motor stands still, and makes up no time when it's freed" {
   var ring = small_ring()
   for order in [Order.hold, :stage(1), :release(1, 11_000)] { _ = ring.send(:a, order) }
