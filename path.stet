@@ -1,0 +1,118 @@
+// A path's timetable: where each leg goes, when it starts, and how many have been released. It has
+// room for the longest path from the beginning, so that taking one allocates nothing.
+
+import ./frame { JointCount, LegTime, Position, StartTime }
+import ./jointring { Period }
+import ./leg { Leg }
+
+must not panic
+
+pub const max_waypoints = 1000
+
+// How many periods a leg may take.
+pub type Periods = Int where 20 <= it <= 1_000_000
+
+// `periods` is the time for the leg that leads here.
+pub data Waypoint { targets: List<Position>, periods: Int }
+
+pub type LegCount = Int where 0 <= it <= max_waypoints
+
+// The soonest instant that a cycle may release a command for, which is a few periods after a Time.
+// The longest path that starts then still ends at a StartTime.
+pub type Soonest = Int where 0 <= it < (1 << 60) + (1 << 33)
+
+type Elapsed = Int where 0 <= it <= 1_000_000_000_000_000_000
+
+// A leg `begins` that long after the first one.
+pub data Span { begins: Elapsed = 0, duration: LegTime = 1 }
+
+pub type Path {
+  pub readonly joints: JointCount,
+  pub readonly size: LegCount = 0,
+  pub readonly points: List<List<Position>>,  // Leg n goes from point n to point n + 1.
+  pub readonly spans: List<Span>,
+  pub readonly released: LegCount = 0,
+  pub readonly start: Soonest = 0,  // The first leg's instant, once that's released.
+}
+  claim @points.size == max_waypoints + 1 and @spans.size == max_waypoints
+  claim every point in @points { point.size == @joints }
+  claim @released <= @size
+
+  // Each leg starts at the instant that the one before it ends.
+  claim every leg in 0..@size {
+    @spans[leg].begins
+      == if leg == 0 { 0 } else { @spans[leg - 1].begins + @spans[leg - 1].duration }
+  }
+
+pub fn Path.new(joints: JointCount) -> Path {
+  Path {
+    joints,
+    points: List.filled(max_waypoints + 1, List.filled(joints, i32(0))),
+    spans: List.filled(max_waypoints, Span {}),
+  }
+}
+
+pub fn Path.load(edit self, origin: [Position], waypoints: [Waypoint], period: Period) {
+  proved require origin.size == @joints and waypoints.size <= max_waypoints
+  proved require every waypoint in waypoints {
+    waypoint.targets.size == @joints and 20 <= waypoint.periods <= 1_000_000
+  }
+
+  claim @size == waypoints.size and @released == 0 and @points[0] == origin
+  claim every leg, waypoint in waypoints {
+    @points[leg + 1] == waypoint.targets and @spans[leg].duration == waypoint.periods * period
+  }
+
+  @points[0].copy_from(origin)
+  var begins: Elapsed = 0
+  for leg, waypoint in waypoints {
+    duration = waypoint.periods * period
+    @points[leg + 1].copy_from(waypoint.targets)
+    @spans[leg] = Span { begins, duration }
+    begins += duration
+  }
+
+  @size = waypoints.size
+  @released = 0
+}
+
+pub fn Path.start_of(self, leg: Size) -> StartTime {
+  require leg < @size
+
+  @start + @spans[leg].begins
+}
+
+// Whether the next leg is due before the soonest instant that it could still be released for.
+pub fn Path.is_late(self, soonest: Soonest) -> Bool {
+  0 < @released < @size and @start_of(@released) < soonest
+}
+
+// Returns the next leg's instant. The first leg starts as soon as it may, which fixes the others.
+pub fn Path.release(edit self, soonest: Soonest) -> StartTime {
+  require @released < @size
+
+  if @released == 0 { @start = soonest }
+  @released += 1
+  @start_of(@released - 1)
+}
+
+// Where the released legs have a joint at a time on the driver's clock. A leg is only released once
+// the one before it has started, so no report is from before the last two.
+pub fn Path.position_at(self, joint: Size, time: Int) -> Position {
+  require joint < @joints
+
+  if @released == 0 { return @points[0][joint] }
+  last = @released - 1
+  @leg(if last > 0 and time < @start_of(last) { last - 1 } else { last }, joint).position_at(time)
+}
+
+pub fn Path.leg(self, leg: Size, joint: Size) -> Leg {
+  require leg < @size, joint < @joints
+
+  Leg {
+    from: @points[leg][joint],
+    to: @points[leg + 1][joint],
+    start: @start_of(leg),
+    duration: @spans[leg].duration,
+  }
+}
