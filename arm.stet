@@ -1,15 +1,20 @@
 // Decides what the joints are told: when a command is staged, when it's released, and when the arm
 // holds. It knows nothing of frames or cables.
 
+part following
+
 import ./frame { JointCount, Order, Phase, Position, Report, StartTime }
-import ./jointring { Settings }
+import ./jointring { Period, Settings }
 import ./limits { Limits }
+import ./path { Path, Periods, Soonest, Waypoint }
+import ./tracker { Tracker }
 
 must not panic
 
 // A u64 is a command number. A released command starts at the given time on the driver's clock,
-// and the arm is `ready` again once every joint has reported that it started.
-pub type State = holding(Reason) | ready | staging(u64) | released(u64, StartTime)
+// and the arm is `ready` again once every joint has reported that it started. If the command was a
+// leg, the arm is `following` its path instead. Callers see that state for the whole of a path.
+pub type State = holding(Reason) | ready | staging(u64) | released(u64, StartTime) | following
 
 // The first cause of a hold. A Size is the joint at fault.
 pub type Reason =
@@ -19,6 +24,7 @@ pub type Reason =
   | tripped(Size)
   | out_of_step(Size)
   | misaligned(Size)
+  | late
 
 pub Reason is Shown {
   fn text(self) -> Text {
@@ -29,6 +35,7 @@ pub Reason is Shown {
       :tripped(joint) => "joint {joint} stopped by itself"
       :out_of_step(joint) => "joint {joint} didn't follow its order"
       :misaligned(joint) => "joint {joint}'s clock isn't aligned"
+      :late => "the path ran late"
     }
   }
 }
@@ -41,17 +48,37 @@ pub type Refusal =
   | not_confirmed(Size)
   | misaligned(Size)
   | out_of_range(Size)
+  | not_arrived
+  | wrong_waypoint_count
+  | bad_waypoint(Size, Flaw)
 
 pub Refusal is Shown {
   fn text(self) -> Text {
     match self {
       :holding => "the arm is holding"
-      :busy => "the last command hasn't started yet"
+      :busy => "the last command hasn't started yet, or the arm is following a path"
       :wrong_target_count => "a command needs one target for each joint"
       :out_of_numbers => "every command number has been used"
       :not_confirmed(joint) => "joint {joint} didn't confirm the hold in the last cycle"
       :misaligned(joint) => "joint {joint}'s clock isn't aligned"
       :out_of_range(joint) => "joint {joint}'s target is out of its range"
+      :not_arrived => "the arm hasn't arrived"
+      :wrong_waypoint_count => "a path needs 1 to {path.max_waypoints} waypoints"
+      :bad_waypoint(index, flaw) => "at waypoint {index}, {flaw}"
+    }
+  }
+}
+
+// What's wrong with a waypoint. A Size is the lowest joint at fault.
+pub type Flaw = wrong_target_count | bad_time | out_of_range(Size) | too_fast(Size)
+
+pub Flaw is Shown {
+  fn text(self) -> Text {
+    match self {
+      :wrong_target_count => "there isn't one target for each joint"
+      :bad_time => "the leg's time isn't 20 to 1,000,000 periods"
+      :out_of_range(joint) => "joint {joint}'s target is out of its range"
+      :too_fast(joint) => "joint {joint} would have to go above its top speed"
     }
   }
 }
@@ -77,7 +104,7 @@ pub fn Status.confirms(self, number: u64) -> Bool {
 fn Status.is_holding(self) -> Bool { @contact is :answered and @phase is :holding }
 
 // What the joints were last sent to. A hold leaves them nothing.
-pub type Aim = nothing | targets
+pub type Aim = nothing | targets | path
 
 pub type Arm {
   pub readonly state: State = :holding(:starting),
@@ -86,6 +113,8 @@ pub type Arm {
   pub readonly targets: List<Position>,
   pub readonly limits: List<Limits>,
   pub readonly allowance: u32,
+  pub readonly period: Period,
+  pub readonly path: Path,
   last_number: u64 = 0,
 } where targets.size == statuses.size and limits.size == statuses.size
   // A movement is released only while every joint confirms its number.
@@ -112,6 +141,8 @@ pub fn Arm.new(joints: JointCount, settings: Settings = Settings {}) -> Arm {
     targets: List.filled(joints, i32(0)),
     limits: settings.limits else List.filled(joints, Limits {}),
     allowance: settings.allowance,
+    period: settings.period_ns,
+    path: Path.new(joints),
   }
 }
 
@@ -177,10 +208,7 @@ pub fn Arm.move_to(edit self, targets: [Position]) -> u64 fails Refusal {
     if not @limits[joint].has(target) { fail :out_of_range(joint) }
   }
 
-  // The joints may remember numbers from an earlier driver.
-  var newest = @last_number
-  for status in @statuses { newest = max(newest, status.command) }
-  number = newest.checked_add(1) else fail :out_of_numbers
+  number = @newest_number().checked_add(1) else fail :out_of_numbers
 
   @targets.copy_from(targets)
   @aim = :targets
@@ -189,8 +217,16 @@ pub fn Arm.move_to(edit self, targets: [Position]) -> u64 fails Refusal {
   number
 }
 
-// The order for the cycle that's beginning. A command that's released now starts at `start`.
-pub fn Arm.next_order(edit self, start: StartTime) -> Order {
+// The joints may remember numbers from an earlier driver.
+fn Arm.newest_number(self) -> u64 {
+  var newest = @last_number
+  for status in @statuses { newest = max(newest, status.command) }
+  newest
+}
+
+// The order for the cycle that's beginning. A command that's released now starts at `start`, unless
+// it's a later leg of a path, whose instant is fixed and mustn't be sooner.
+pub fn Arm.next_order(edit self, start: Soonest) -> Order {
   claim identical(@statuses, old @statuses)
   claim (result is :hold) == (old @state is :holding(_))
   claim (@state is :holding(_)) == (old @state is :holding(_))
@@ -208,13 +244,15 @@ pub fn Arm.next_order(edit self, start: StartTime) -> Order {
     @state == :released(number, at) and (old @state is :released(_, _) or at == start)
   }
 
+  if @aim is :path and @path.is_late(start) { @stop(:late) }
   if @state is :staging(number) and @statuses.all(status => status.confirms(number)) {
-    @state = :released(number, start)
+    @state = :released(number, if @aim is :path { @path.release(start) } else { start })
   }
 
   match @state {
     :holding(_) => :hold
-    :ready => :carry_on
+    :ready | :following => :carry_on
+    :staging(number) if @aim is :path => :stage_leg(number, @path.spans[@path.released].duration)
     :staging(number) => :stage(number)
     :released(number, at) => :release(number, at)
   }
@@ -260,7 +298,7 @@ pub fn Arm.update(edit self, news: [News], is_severed: Bool) {
   if first_fault is some(reason) {
     @stop(reason)
   } else if @state is :released(_, _) and @statuses.all(status => status.phase is :started) {
-    @state = :ready
+    @state = if @aim is :path { :following } else { :ready }
   }
 }
 
@@ -291,7 +329,8 @@ spec fn is_in_order(status: Status, state: State) -> Bool {
     :holding => state is :ready
     :staged => state == :staging(status.command)
     :released => state is :released(number, _) and number == status.command
-    :started => state is :ready or state is :released(number, _) and number == status.command
+    :started =>
+      state is :ready | :following or state is :released(number, _) and number == status.command
   }
 }
 
@@ -318,6 +357,7 @@ fn follows(state: State, status: Status) -> Bool {
   match state {
     :holding(_) => status.phase is :holding
     :ready => status.phase is :holding | :started
+    :following => status.phase is :started
     :staging(number) => status.command == number and status.phase is :staged
     :released(number, _) => status.command == number and status.phase is :released | :started
   }

@@ -213,6 +213,15 @@ test "command numbers never start over" {
   expect arm.move_to([1]) fails :out_of_numbers
 }
 
+test "a path needs a command number for each leg" {
+  var arm = Arm.new(1)
+  arm.update([answer(:holding, u64.max_value() - 2)], false)
+  arm.resume()
+  still = Waypoint { targets: [0], periods: 20 }
+  expect arm.follow([still, still, still]) fails :out_of_numbers
+  expect arm.follow([still, still]) == u64.max_value() - 1
+}
+
 test "the largest ring moves together, whole or broken" {
   var rig = Rig.ready(frame.max_joints)
   if each(false, true) { rig.ring.break_link(100) }

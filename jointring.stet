@@ -8,6 +8,7 @@ import ./arm { Arm, News }
 import ./frame { JointCount, Report, Setpoint }
 import ./lane { Lane }
 import ./limits
+import ./path
 import ./timing { Timing }
 import ./wiring
 
@@ -25,12 +26,14 @@ const watchdog_periods = 3
 const lead_periods = 2 * watchdog_periods + 1
 
 pub type End = frame.End
+pub type Flaw = arm.Flaw
 pub type Limits = limits.Limits
 pub type Position = frame.Position
 pub type Reason = arm.Reason
 pub type Refusal = arm.Refusal
 pub type State = arm.State
 pub type Time = frame.Time
+pub type Waypoint = path.Waypoint
 pub type Wiring = wiring.Wiring
 
 // The limit keeps the watchdog within its 32 bits of the frame.
@@ -255,6 +258,7 @@ pub fn Driver.cycle(edit self) uses Bus {
   }
 
   @arm.update(@news, is_severed: @wiring is :severed(_, _))
+  @arm.keep_to_path(@news, @timing.clocks)
   prove if @wiring is :severed(first, _) {
     @news[first].report is none and @arm.statuses[first].contact is :unreachable
   }
@@ -277,7 +281,9 @@ fn answer(cables: Wiring, from_a: Lane, from_b: Lane, joint: Size) -> Report? {
   if cables is :wrong_count { none } else { from_b.report(joint) else from_a.report(joint) }
 }
 
-pub fn Driver.state(self) -> State { @arm.state }
+pub fn Driver.state(self) -> State {
+  if @arm.aim is :path { :following } else { @arm.state }
+}
 
 // Whether the arm is ready, and in the last cycle every joint answered from within the allowance of
 // its last target. A hold leaves no target, so after one any answer will do.
@@ -308,6 +314,12 @@ pub fn Driver.move_to(edit self, targets: [Position]) -> u64 fails Refusal {
   }
 
   @arm.move_to(targets)
+}
+
+// Takes a path, which the following cycles run to its end. Returns the first leg's command number,
+// and the other legs get the numbers after it. The path is copied, so you needn't keep it.
+pub fn Driver.follow(edit self, waypoints: [Waypoint]) -> u64 fails Refusal {
+  @arm.follow(waypoints)
 }
 
 // From the next cycle on, tells every joint to stop, and to drop any command that it hasn't

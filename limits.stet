@@ -1,6 +1,6 @@
-// How far a joint may be sent.
+// How far and how fast a joint may be sent.
 
-import ./frame { Position }
+import ./frame { LegTime, Position }
 
 must not panic
 
@@ -8,6 +8,12 @@ pub data Limits {
   // The travel range, with both ends included.
   low: Position = i32.min_value(),
   high: Position = i32.max_value(),
+
+  top_speed: u64 = 1_000_000,  // In counts a second. It limits a path's legs, and not plain moves.
 }
 
 pub fn Limits.has(self, position: Position) -> Bool { @low <= position <= @high }
+
+pub fn Limits.allows(self, from: Position, to: Position, duration: LegTime) -> Bool {
+  i128((Int(to) - from).abs()) * 1_000_000_000 <= i128(@top_speed) * duration
+}

@@ -32,11 +32,12 @@ pub type Path {
   pub readonly points: List<List<Position>>,  // Leg n goes from point n to point n + 1.
   pub readonly spans: List<Span>,
   pub readonly released: LegCount = 0,
-  pub readonly start: Soonest = 0,  // The first leg's instant, once that's released.
+  pub readonly start: Soonest = 0,        // The first leg's instant, once that's released.
+  pub readonly has_finished: List<Bool>,  // Whether each joint has reported from after the end.
 }
   claim @points.size == max_waypoints + 1 and @spans.size == max_waypoints
   claim every point in @points { point.size == @joints }
-  claim @released <= @size
+  claim @released <= @size and @has_finished.size == @joints
 
   // Each leg starts at the instant that the one before it ends.
   claim every leg in 0..@size {
@@ -49,6 +50,7 @@ pub fn Path.new(joints: JointCount) -> Path {
     joints,
     points: List.filled(max_waypoints + 1, List.filled(joints, i32(0))),
     spans: List.filled(max_waypoints, Span {}),
+    has_finished: List.filled(joints, false),
   }
 }
 
@@ -74,6 +76,7 @@ pub fn Path.load(edit self, origin: [Position], waypoints: [Waypoint], period: P
 
   @size = waypoints.size
   @released = 0
+  @has_finished.fill(false)
 }
 
 pub fn Path.start_of(self, leg: Size) -> StartTime {
@@ -95,6 +98,19 @@ pub fn Path.release(edit self, soonest: Soonest) -> StartTime {
   @released += 1
   @start_of(@released - 1)
 }
+
+// Takes in that a joint made a report at a time on the driver's clock.
+pub fn Path.note_report(edit self, joint: Size, time: Int) {
+  require joint < @joints
+
+  if @size > 0
+      and @released == @size
+      and time >= @start_of(@size - 1) + @spans[@size - 1].duration {
+    @has_finished[joint] = true
+  }
+}
+
+pub fn Path.is_finished(self) -> Bool { @has_finished.all(is_done => is_done) }
 
 // Where the released legs have a joint at a time on the driver's clock. A leg is only released once
 // the one before it has started, so no report is from before the last two.

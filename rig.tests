@@ -4,7 +4,15 @@ import ./frame { Phase }
 import ./jointring { Bus, Driver, Settings }
 import ./simulation { Ring }
 
-pub data Rig { ring: Ring, driver: Driver, period: Size }
+pub data Rig {
+  ring: Ring,
+  driver: Driver,
+  period: Size,
+
+  // When the first command starts, in periods, if it's given once the rig is ready and isn't
+  // delayed.
+  first_start: Int = 19,
+}
 
 pub fn Rig.new(take ring: Ring, settings: Settings = Settings {}) -> Rig {
   driver = with Bus = edit ring { Driver.start(settings) }
@@ -27,12 +35,17 @@ pub fn Rig.ready(joints: Size, seed: Int = 0, settings: Settings = Settings {}) 
   rig
 }
 
-// When the first command of a rig that's just become ready starts, in periods.
-pub const first_start = 19
+// Runs until that many periods after the first command's start. It stops a nanosecond short, so
+// that a cycle that's due just then is still to come.
+pub fn Rig.run_to(edit self, periods: F64) {
+  time = ((F64(@first_start) + periods) * F64(@period)).round().to_int() else panic("too far")
+  while @ring.time - @ring.time % @period + @period < time { @run() }
+  @ring.wait(time - 1 - @ring.time)
+}
 
 // Runs the cycle that's due that many periods after the first command's start, and all before it.
 pub fn Rig.run_through(edit self, periods: Int) {
-  @run(first_start + periods - @ring.time / @period)
+  @run(@first_start + periods - @ring.time / @period)
 }
 
 pub fn Rig.positions(self) -> List<i32> { @ring.nodes.map(node => node.position) }

@@ -1,0 +1,166 @@
+// Runs paths on the simulated ring, and judges them by the motors' true positions. Times are in
+// periods after the first leg's start.
+
+import ./jointring { Settings, Waypoint }
+import ./rig { Rig }
+import ./simulation { Crystal, Ring }
+
+const period = 1_000_000
+
+const one_leg: List<Waypoint> = [Waypoint { targets: [50_000, 5000, 500], periods: 100 }]
+
+const three_legs: List<Waypoint> = [
+  Waypoint { targets: [2000, -4000, 0], periods: 20 },
+  Waypoint { targets: [2000, 4000, 600], periods: 40 },
+  Waypoint { targets: [0, 0, 0], periods: 20 },
+]
+
+fn rig_on(waypoints: [Waypoint], seed: Int = 0, settings: Settings = Settings {}) -> Rig {
+  var rig = Rig.ready(waypoints[0].targets.size, seed, settings)
+  expect rig.driver.follow(waypoints) == 1
+  rig
+}
+
+fn Rig.expect_near(self, positions: [Int]) {
+  for joint, position in @positions() { expect (position - positions[joint]).abs() <= 3 }
+}
+
+// Every joint has applied that many commands, and the last one at that time.
+fn Rig.expect_started(self, commands: Size, at: Int) {
+  for node in @ring.nodes {
+    expect node.starts == commands and node.started_command == commands
+    expect node.started_at is some(time) and (time - (@first_start + at) * @period).abs() <= 100
+  }
+}
+
+test "the joints keep in step along a leg, and the arm is ready when it's over" (seed: Int) {
+  var rig = rig_on(one_leg, seed)
+  for cycle in -8..100 {
+    expect rig.driver.state() is :following and not rig.driver.has_arrived()
+    rig.run_through(cycle)
+    expect rig.driver.move_to([0, 0, 0]) fails :busy
+    expect rig.driver.follow(one_leg) fails :busy
+    if cycle == 25 {
+      rig.run_to(25.5)
+      rig.expect_near([12_750, 1275, 127])
+    }
+  }
+
+  rig.run_to(100.0)
+  expect rig.positions() == [50_000, 5000, 500] and rig.driver.state() is :following
+  rig.run_through(101)
+  expect rig.driver.state() is :ready and rig.driver.has_arrived()
+}
+
+fn Rig.expect_three_legs(edit self) {
+  @run_to(10.0)
+  @expect_near([1000, -2000, 0])
+  @expect_started(1, at: 0)
+  @run_to(40.0)
+  @expect_near([2000, 0, 300])
+  @expect_started(2, at: 20)
+  @run_to(70.0)
+  @expect_near([1000, 2000, 300])
+  @run_to(80.0)
+  expect @positions() == [0, 0, 0]
+  @run_through(81)
+  expect @driver.state() is :ready
+
+  // A cable that snaps in this very cycle can cost it an answer, and arrival needs them all.
+  expect @driver.has_arrived() == [0, 1, 2].all(joint => @driver.position(joint) is not none)
+  @expect_started(3, at: 60)
+}
+
+test "each leg starts as the one before ends, whatever the period" {
+  var rig = rig_on(three_legs, settings: Settings { period_ns: each(period, 7 * period) })
+  rig.expect_three_legs()
+}
+
+// A lost confirmation delays a release, and so the first leg too.
+fn start_of_a_plain_move(ring: Ring) -> Int {
+  var twin = Rig.ready(3)
+  twin.ring = ring
+  _ = twin.driver.move_to([0, 0, 0])
+  twin.run(3)
+  :released(_, start) = twin.driver.state() else panic("it wasn't released")
+  start / period
+}
+
+test "a path goes on if any cable snaps in any cycle, under either frame or between them" {
+  for link in 0..=3 {
+    for cycle in 1..=91 {
+      for into_cycle in 0..6000 by 400 {
+        var rig = Rig.ready(3)
+        rig.ring.break_link(link, after: (10 + cycle) * period + into_cycle - rig.ring.time)
+        rig.first_start = start_of_a_plain_move(rig.ring)
+        _ = rig.driver.follow(three_legs)
+        rig.expect_three_legs()
+      }
+    }
+  }
+}
+
+test "a path ends on time though the two halves of the ring never answer in the same cycle" {
+  var rig = rig_on(three_legs)
+  rig.ring.break_link(2)
+  rig.run_through(-8)
+  for cycle in -7..=81 {
+    if cycle % 2 == 0 { rig.ring.garble(0, :a) } else { rig.ring.garble(3, :b) }
+    rig.run()
+    expect (rig.driver.state() is :ready) == (cycle == 81)
+  }
+
+  expect rig.positions() == [0, 0, 0] and rig.starts() == [3, 3, 3]
+}
+
+test "a long leg goes by the driver's time, and not by each joint's crystal" {
+  crystals = [Crystal { drift_ppb: 100_000 }, Crystal { drift_ppb: -100_000 }]
+  var rig = Rig.new(Ring.new(crystals, [500, 600, 700], jitter: 4))
+  rig.run(10)
+  rig.driver.resume()
+  _ = rig.driver.follow([Waypoint { targets: [6_000_000, 6_000_000], periods: 60_000 }])
+  rig.run_to(30_000.0)
+  rig.expect_near([3_000_000, 3_000_000])
+  rig.run_through(60_001)
+  expect rig.driver.has_arrived() and rig.positions() == [6_000_000, 6_000_000]
+}
+
+test "the longest path of the shortest legs runs to its end, and so does one on the largest ring" {
+  (joints, legs) = each((7, 1000), (254, 4))
+  var rig = rig_on(List.filled_by(legs, leg => Waypoint {
+    targets: List.filled(joints, i32(if leg % 2 == 0 { 18_000 } else { 0 })),
+    periods: 20,
+  }))
+
+  rig.run_through(20 * legs + 1)
+  expect rig.driver.has_arrived() and rig.positions().all(position => position == 0)
+  rig.expect_started(legs, at: 20 * (legs - 1))
+}
+
+test "a path waits for a plain move to arrive, and begins at its target" {
+  var rig = Rig.ready(3)
+  home = [Waypoint { targets: [0, 0, 0], periods: 100 }]
+
+  // The second one is still 80 counts short when it counts as having arrived.
+  target = each(i32(50_000), 50_080)
+  _ = rig.driver.move_to([target, 5000, 500])
+  expect rig.driver.follow(home) fails :busy
+  rig.run_through(49)
+  expect rig.driver.follow(home) fails :not_arrived
+  rig.run_through(50)
+  expect rig.driver.follow(home) == 2
+  rig.run_to(59.0 + 50.0)
+  rig.expect_near([target / 2, 2500, 250])
+}
+
+test "a path or a plain move can come after a path" {
+  var rig = rig_on(three_legs)
+  rig.run_through(81)
+  expect rig.driver.follow(one_leg) == 4
+  rig.run_to(90.0 + 50.0)
+  rig.expect_near([25_000, 2500, 250])
+  rig.run_through(191)
+  expect rig.driver.move_to([49_500, 4500, 0]) == 5
+  rig.run_to(200.6)
+  expect rig.positions() == [49_500, 4500, 0] and rig.driver.state() is :ready
+}
