@@ -24,6 +24,7 @@ pub type Reason =
   | tripped(Size)
   | out_of_step(Size)
   | misaligned(Size)
+  | strayed(Size)
   | late
 
 pub Reason is Shown {
@@ -35,6 +36,7 @@ pub Reason is Shown {
       :tripped(joint) => "joint {joint} stopped by itself"
       :out_of_step(joint) => "joint {joint} didn't follow its order"
       :misaligned(joint) => "joint {joint}'s clock isn't aligned"
+      :strayed(joint) => "joint {joint} strayed from the path"
       :late => "the path ran late"
     }
   }

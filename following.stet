@@ -50,14 +50,21 @@ inline fn Arm.stage_leg(edit self, number: u64) {
   @state = :staging(number)
 }
 
-// Follows `update` in each cycle. The clocks say when each joint made its report.
+// Follows `update` in each cycle, so any other fault is found first. The clocks say when each joint
+// made its report, which on a long ring is well after the cycle began.
 pub fn Arm.keep_to_path(edit self, news: [News], clocks: [Tracker]) {
   require news.size == @statuses.size, clocks.size == @statuses.size
 
   if @aim is not :path { return }
   for joint in 0..news.size {
     report = news[joint].report else continue
-    @path.note_report(joint, clocks[joint].steering.time_at(report.stamp))
+    time = clocks[joint].steering.time_at(report.stamp)
+    if not @is_near(report.position, @path.position_at(joint, time)) {
+      @stop(:strayed(joint))
+      return
+    }
+
+    @path.note_report(joint, time)
   }
 
   if @state is not :following { return }

@@ -164,3 +164,68 @@ test "a path or a plain move can come after a path" {
   rig.run_to(200.6)
   expect rig.positions() == [49_500, 4500, 0] and rig.driver.state() is :ready
 }
+
+test "a jammed joint holds the arm, and doesn't move when it's freed" {
+  var rig = rig_on(one_leg)
+  rig.run_to(10.5)
+  rig.ring.jam_motor(0)
+  rig.run_through(11)
+  expect rig.driver.state() == :holding(:strayed(0))
+  rig.run_through(15)
+  rig.expect_near([5250, 600, 60])
+  stopped_at = rig.positions()
+  rig.ring.free_motor(0)
+  rig.driver.resume()
+  rig.run(100)
+  expect rig.positions() == stopped_at and rig.driver.has_arrived()
+}
+
+test "a joint may be the allowance off its path, on either side, and no further" {
+  allowance = each(u32(30), 100, 150)
+  beyond = each(0, 1)
+  far = i32(each(-1, 1) * (Int(allowance) + beyond))
+
+  // It's furthest off at the very end, when the arm would otherwise be ready.
+  var rig = rig_on([Waypoint { targets: [0, 0, far], periods: 20 }], 0, Settings { allowance })
+  rig.ring.jam_motor(2)
+  rig.run_through(19)
+  expect rig.driver.state() is :following
+  rig.run_through(21)
+  expect rig.driver.state() == if beyond == 0 { :ready } else { :holding(:strayed(2)) }
+}
+
+test "a joint is judged on its own leg while the next one is staged and released" {
+  jammed = each(20..58)
+  var rig = rig_on(three_legs)
+  rig.run_to(F64(jammed) + 0.25)
+  rig.ring.jam_motor(1)
+  rig.run_through(jammed + 1)
+  expect rig.driver.state() == :holding(:strayed(1))
+}
+
+test "a joint is judged at the moment of its report, however late in the cycle that is" {
+  // A frame takes 400 µs to get round, in which a joint moves 400 counts.
+  var ring = Ring.typical(3)
+  for link in 0..=3 { ring.mend_link(link, 100_000) }
+  var rig = Rig.new(ring, Settings { allowance: 2 })
+  rig.run(10)
+  rig.driver.resume()
+  if each(false, true) { rig.ring.break_link(each(1, 2)) }
+  _ = rig.driver.follow([
+    Waypoint { targets: [20_000, -20_000, 7], periods: 20 },
+    Waypoint { targets: [0, 0, 0], periods: 20 },
+  ])
+
+  rig.run_through(41)
+  expect rig.driver.has_arrived() and rig.starts() == [2, 2, 2]
+}
+
+test "a joint that restarts or loses its clock is named for that, and not for straying" {
+  var rig = rig_on(one_leg)
+  rig.run_to(10.5)
+  reason = each(jointring.Reason.tripped(1), :misaligned(1))
+  if reason is :tripped(_) { rig.ring.restart_joint(1) } else { rig.ring.set_drift(1, 500_000_000) }
+  rig.ring.jam_motor(0)
+  rig.run()
+  expect rig.driver.state() == :holding(reason)
+}
