@@ -214,6 +214,7 @@ pub fn Arm.move_to(edit self, targets: [Position]) -> u64 fails Refusal {
 
   @targets.copy_from(targets)
   @aim = :targets
+  @path.forget_progress()
   @last_number = number
   @state = :staging(number)
   number
@@ -284,6 +285,9 @@ pub fn Arm.update(edit self, news: [News], is_severed: Bool) {
       @state == old @state
     }
   }
+
+  // A start counts even if this cycle ends in a hold.
+  if @aim is :path and @state is :released(number, _) { note_starts(edit @path, news, number) }
 
   var first_fault: Reason? = none
   for joint in 0..news.size {

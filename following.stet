@@ -50,6 +50,18 @@ inline fn Arm.stage_leg(edit self, number: u64) {
   @state = :staging(number)
 }
 
+fn note_starts(edit route: Path, news: [News], number: u64) {
+  require news.size == route.joints
+
+  for joint in 0..news.size {
+    if news[joint].report is some(report)
+        and report.phase is :started
+        and report.command == number {
+      route.note_start(joint)
+    }
+  }
+}
+
 // Follows `update` in each cycle, so any other fault is found first. The clocks say when each joint
 // made its report, which on a long ring is well after the cycle began.
 pub fn Arm.keep_to_path(edit self, news: [News], clocks: [Tracker]) {

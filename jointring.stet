@@ -322,6 +322,10 @@ pub fn Driver.follow(edit self, waypoints: [Waypoint]) -> u64 fails Refusal {
   @arm.follow(waypoints)
 }
 
+// The last leg that every joint reported starting, counting from 0. It outlasts the path, and any
+// hold, until the next move or path is accepted.
+pub fn Driver.last_leg_started(self) -> Size? { @arm.path.last_leg_started() }
+
 // From the next cycle on, tells every joint to stop, and to drop any command that it hasn't
 // started.
 pub fn Driver.hold(edit self) {

@@ -229,3 +229,67 @@ test "a joint that restarts or loses its clock is named for that, and not for st
   rig.run()
   expect rig.driver.state() == :holding(reason)
 }
+
+test "a joint that's cut off stops mid-leg, and a new path begins where the joints stopped" {
+  var rig = rig_on(three_legs)
+  rig.run_to(30.5)
+  for link in [1, 2] { rig.ring.break_link(link) }
+  rig.run_through(34)
+  expect rig.driver.state() == :holding(:unreachable(1)) and rig.driver.last_leg_started() == 1
+  rig.expect_near([2000, -1400, 180])
+  stopped_at = rig.positions()
+
+  // The third leg had been released, and is dropped.
+  for link in [1, 2] { rig.ring.mend_link(link) }
+  rig.run(10)
+  rig.driver.resume()
+  rig.run_through(100)
+  expect rig.positions() == stopped_at and rig.starts() == [2, 2, 2]
+  expect rig.driver.has_arrived() and rig.driver.last_leg_started() == 1
+
+  _ = rig.driver.follow([Waypoint { targets: [0, 0, 0], periods: 20 }])
+  expect rig.driver.last_leg_started() is none
+  rig.run_to(109.0 + 10.0)
+  rig.expect_near([1000, -700, 90])
+}
+
+test "a hold at any point drops the rest of the path, and keeps the last leg that was reported" {
+  var rig = rig_on(three_legs)
+  cycle = each(-9..80)
+  rig.run_through(cycle)
+  last_leg = [0, 20, 60].find_last_where(start => start <= cycle)
+  expect rig.driver.last_leg_started() == last_leg
+
+  // Before the first cycle, the joints still confirm the hold that the arm began with.
+  rig.driver.hold()
+  if cycle > -9 { rig.run() }
+  (stopped_at, starts) = (rig.positions(), rig.starts())
+  rig.driver.resume()
+  rig.run(100)
+  expect rig.positions() == stopped_at and rig.starts() == starts
+  expect rig.driver.has_arrived() and rig.driver.last_leg_started() == last_leg
+}
+
+test "the last leg outlasts its path and any refusal, but not the next move" {
+  var rig = rig_on(three_legs)
+  rig.run_through(90)
+  expect rig.driver.move_to([1]) fails :wrong_target_count
+  expect rig.driver.follow([]) fails :wrong_waypoint_count
+  expect rig.driver.last_leg_started() == 2
+  _ = rig.driver.move_to([1, 2, 3])
+  expect rig.driver.last_leg_started() is none
+  rig.run(12)
+  expect rig.driver.last_leg_started() is none
+}
+
+test "a leg counts as started once every joint has said so, even as the arm holds" {
+  var rig = rig_on(three_legs)
+  rig.ring.break_link(2)
+  rig.run_through(19)
+  rig.ring.garble(3, :b)
+  rig.run()
+  expect rig.driver.last_leg_started() == 0
+  rig.ring.restart_joint(0)
+  rig.run()
+  expect rig.driver.state() == :holding(:tripped(0)) and rig.driver.last_leg_started() == 1
+}

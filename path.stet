@@ -26,18 +26,21 @@ type Elapsed = Int where 0 <= it <= 1_000_000_000_000_000_000
 // A leg `begins` that long after the first one.
 pub data Span { begins: Elapsed = 0, duration: LegTime = 1 }
 
+// What one joint has reported of the path. It has finished once it reports from after the end.
+pub data Progress { legs_started: LegCount = 0, has_finished: Bool = false }
+
 pub type Path {
   pub readonly joints: JointCount,
   pub readonly size: LegCount = 0,
   pub readonly points: List<List<Position>>,  // Leg n goes from point n to point n + 1.
   pub readonly spans: List<Span>,
   pub readonly released: LegCount = 0,
-  pub readonly start: Soonest = 0,        // The first leg's instant, once that's released.
-  pub readonly has_finished: List<Bool>,  // Whether each joint has reported from after the end.
+  pub readonly start: Soonest = 0,  // The first leg's instant, once that's released.
+  pub readonly progress: List<Progress>,
 }
   claim @points.size == max_waypoints + 1 and @spans.size == max_waypoints
   claim every point in @points { point.size == @joints }
-  claim @released <= @size and @has_finished.size == @joints
+  claim @released <= @size and @progress.size == @joints
 
   // Each leg starts at the instant that the one before it ends.
   claim every leg in 0..@size {
@@ -50,7 +53,7 @@ pub fn Path.new(joints: JointCount) -> Path {
     joints,
     points: List.filled(max_waypoints + 1, List.filled(joints, i32(0))),
     spans: List.filled(max_waypoints, Span {}),
-    has_finished: List.filled(joints, false),
+    progress: List.filled(joints, Progress {}),
   }
 }
 
@@ -76,7 +79,7 @@ pub fn Path.load(edit self, origin: [Position], waypoints: [Waypoint], period: P
 
   @size = waypoints.size
   @released = 0
-  @has_finished.fill(false)
+  @forget_progress()
 }
 
 pub fn Path.start_of(self, leg: Size) -> StartTime {
@@ -106,11 +109,25 @@ pub fn Path.note_report(edit self, joint: Size, time: Int) {
   if @size > 0
       and @released == @size
       and time >= @start_of(@size - 1) + @spans[@size - 1].duration {
-    @has_finished[joint] = true
+    @progress[joint].has_finished = true
   }
 }
 
-pub fn Path.is_finished(self) -> Bool { @has_finished.all(is_done => is_done) }
+// Takes in that a joint reported starting the leg that was released last.
+pub fn Path.note_start(edit self, joint: Size) {
+  require joint < @joints
+
+  @progress[joint].legs_started = @released
+}
+
+pub fn Path.is_finished(self) -> Bool { @progress.all(joint => joint.has_finished) }
+
+pub fn Path.last_leg_started(self) -> Size? {
+  slowest = try @progress.min_by(joint => joint.legs_started)
+  Size.of(slowest.legs_started - 1)
+}
+
+pub fn Path.forget_progress(edit self) { @progress.fill(Progress {}) }
 
 // Where the released legs have a joint at a time on the driver's clock. A leg is only released once
 // the one before it has started, so no report is from before the last two.
