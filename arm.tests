@@ -222,6 +222,19 @@ test "a path needs a command number for each leg" {
   expect arm.follow([still, still]) == u64.max_value() - 1
 }
 
+test "a path runs late if a joint never says that it started the leg before" {
+  var arm = Arm.new(2, Settings { period_ns: 10 })
+  arm.update([answer(:holding, 0), answer(:holding, 0)], false)
+  arm.resume()
+  _ = arm.follow(List.filled(2, Waypoint { targets: [0, 0], periods: 20 }))
+  expect arm.next_order(0) == :stage_leg(1, 200)
+  arm.update([answer(:staged, 1), answer(:staged, 1)], false)
+  expect arm.next_order(900) == :release(1, 900)
+  arm.update([answer(:started, 1), answer(:released, 1)], false)
+  expect arm.next_order(1100) == :release(1, 900)
+  expect arm.next_order(1101) is :hold and arm.state == :holding(:late)
+}
+
 test "the largest ring moves together, whole or broken" {
   var rig = Rig.ready(frame.max_joints)
   if each(false, true) { rig.ring.break_link(100) }

@@ -2,7 +2,7 @@
 
 import random
 import ./frame { End }
-import ./jointring { Bus, Trip }
+import ./jointring { Bus, Trip, Waypoint }
 import ./rig { Rig }
 
 const joints = 4
@@ -108,6 +108,98 @@ test "a long run with faults keeps the rules, and still gets work done" {
   expect run_with_faults(1, 10_000) > 200
 }
 
+// A slow model of a path, which goes by the true time and knows nothing of the driver.
+type Itinerary {
+  first_number: u64 = 0,
+  origin: List<i32> = [],
+  waypoints: List<Waypoint> = [],
+  start: Int? = none,
+}
+
+fn Itinerary.start_of(self, leg: Size) -> Int {
+  start = @start else panic("it hasn't started")
+  start + @waypoints[..leg].sum(waypoint => waypoint.periods) * 1_000_000
+}
+
+fn Itinerary.position(self, joint: Size, time: Int) -> F64 {
+  var from = F64(@origin[joint])
+  for leg, waypoint in @waypoints {
+    to = F64(waypoint.targets[joint])
+    fraction = F64(time - @start_of(leg)) / F64(waypoint.periods * 1_000_000)
+    if fraction < 1.0 { return from + (to - from) * max(fraction, 0.0) }
+    from = to
+  }
+
+  from
+}
+
+// Every joint that's being driven is on the path, and began its leg on time.
+fn Itinerary.judge(edit self, rig: Rig) {
+  for joint, node in rig.ring.nodes {
+    if node.controller.goal is none or node.started_command < @first_number { continue }
+    started_at = node.started_at else panic("it has a goal")
+
+    // Cycles are on the tick, so the first instant is too.
+    if @start is none { @start = (started_at + 500_000) / 1_000_000 * 1_000_000 }
+    leg = Int(node.started_command - @first_number)
+    expect (started_at - @start_of(leg)).abs() <= 100
+
+    // Half a count is rounding, and the motor may be waiting for its next step.
+    expect (F64(node.position) - @position(joint, rig.ring.time)).abs() <= 1.6
+  }
+}
+
+fn random_path(origin: [i32], edit rng: random.Rng) -> List<Waypoint> {
+  var waypoints = List<Waypoint>(), targets = copy origin
+  for _ in 0..rng.between(1, 5) {
+    periods = rng.between(20, 30)
+    for edit target in targets { target += i32(rng.between(-1000 * periods, 1000 * periods)) }
+    waypoints.push(Waypoint { targets, periods })
+  }
+
+  waypoints
+}
+
+// Returns how many paths were run to their end.
+fn follow_with_faults(seed: Int, cycles: Size) -> Int {
+  var rig = Rig.ready(joints, seed), rng = random.new(seed), finished = 0
+  var itinerary = Itinerary {}
+  for _ in 0..cycles {
+    if rng.below(3) == 0 { rig.disturb(edit rng) }
+    rig.driver.resume() catch _ {}
+    if rig.driver.has_arrived() {
+      origin = rig.positions()
+      waypoints = random_path(origin, edit rng)
+      itinerary = Itinerary { first_number: rig.driver.follow(waypoints), origin, waypoints }
+    }
+
+    rig.ring.wait(rng.below(rig.period - rig.ring.time % rig.period))
+    itinerary.judge(rig)
+    was_following = rig.driver.state() is :following
+    rig.run()
+    rig.ring.wait(0)  // Each joint has only been simulated up to the last frame that passed it.
+    itinerary.judge(rig)
+
+    // No motor is jammed, so no fault may pass for straying.
+    expect rig.driver.state() is not :holding(:strayed(_))
+    if was_following and rig.driver.state() is :ready {
+      finished += 1
+      expect rig.ring.time >= itinerary.start_of(itinerary.waypoints.size)
+      expect rig.positions() == itinerary.waypoints.last()?.targets
+    }
+  }
+
+  finished
+}
+
+test "until it's stopped, every joint keeps to its path, whatever fails" (seed: Int) {
+  _ = follow_with_faults(seed, 400)
+}
+
+test "a long run with faults still gets paths to their end" {
+  expect follow_with_faults(1, 20_000) > 50
+}
+
 // An adapter that passes on the frames, but rewrites some bytes and gives them a good checksum.
 type Liar { edits: List<(u8, u8)>, trip: Trip? }
 
@@ -131,6 +223,20 @@ test "no frame or timestamp crashes the driver" (liars: List<Liar>, is_broken: B
   }
 
   rig.run(20)
+  rig.driver.resume()
+  expect rig.driver.state() is :ready
+}
+
+test "no frame or timestamp crashes the driver on a path" (liars: List<Liar>, cycles: u8) {
+  var rig = Rig.ready(joints), rng = random.new(cycles)
+  _ = rig.driver.follow(random_path(rig.positions(), edit rng))
+  rig.run(cycles % 64)
+  for liar in liars {
+    rig.ring.wait(1000)
+    with Bus = edit rig.ring, Bus = liar { rig.driver.cycle() }
+  }
+
+  rig.run(150)
   rig.driver.resume()
   expect rig.driver.state() is :ready
 }

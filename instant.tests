@@ -3,7 +3,7 @@
 
 import random
 import ./frame { End }
-import ./jointring { Bus, Settings }
+import ./jointring { Bus, Settings, Waypoint }
 import ./rig { Rig }
 import ./simulation { Crystal, Ring }
 
@@ -20,8 +20,12 @@ fn rig_with(periods_left: Size, seed: Int = 0) -> Rig {
 
 // For how many periods each joint moved, to the nearest, or none if it never started. A motor turns
 // 1,000 counts in a period.
-fn Rig.periods_moved(self) -> List<Int?> {
-  @ring.nodes.map(node => if node.starts > 0 { (Int(node.position) + 500) / 1000 } else { none })
+fn Rig.periods_moved(self, command: Size = 1) -> List<Int?> {
+  @ring.nodes.map(node => if node.starts >= command {
+    (Int(node.position) + 500) / 1000
+  } else {
+    none
+  })
 }
 
 type Fault =
@@ -34,6 +38,11 @@ type Fault =
 
 fn outcome(fault: Fault, periods_left: Size) -> List<Int?> {
   var rig = rig_with(periods_left)
+  suffer(edit rig, fault)
+  rig.periods_moved()
+}
+
+fn suffer(edit rig: Rig, fault: Fault) {
   match fault {
     :restart => rig.ring.restart_joint(1)
     :cut_off => for link in [1, 2] { rig.ring.break_link(link) }
@@ -62,7 +71,6 @@ fn outcome(fault: Fault, periods_left: Size) -> List<Int?> {
 
   rig.run(20)
   expect rig.driver.state() is :holding(_)
-  rig.periods_moved()
 }
 
 test outcome {
@@ -83,6 +91,20 @@ test outcome {
   :restart_with_the_worst_losses, 6 => [none, none, none]
   :restart_with_the_worst_losses, 5 => [0, none, 0]
   :restart_with_the_worst_losses, 1 => [4, none, 4]
+}
+
+test "a late fault does to a later leg just what it does to a plain move" {
+  fault = each(Fault.all)
+  periods_left = each(1..=7)
+  var rig = Rig.ready(3)
+  _ = rig.driver.follow([
+    Waypoint { targets: [0, 0, 0], periods: 20 },
+    Waypoint { targets: [90_000, 90_000, 90_000], periods: 90 },
+  ])
+
+  rig.run_through(20 - periods_left)
+  suffer(edit rig, fault)
+  expect rig.periods_moved(command: 2) == outcome(fault, periods_left)
 }
 
 // Each frame is garbled on some link half of the time.

@@ -1,7 +1,7 @@
 // Runs paths on the simulated ring, and judges them by the motors' true positions. Times are in
 // periods after the first leg's start.
 
-import ./jointring { Settings, Waypoint }
+import ./jointring { Bus, Settings, Waypoint }
 import ./rig { Rig }
 import ./simulation { Crystal, Ring }
 
@@ -292,4 +292,37 @@ test "a leg counts as started once every joint has said so, even as the arm hold
   rig.ring.restart_joint(0)
   rig.run()
   expect rig.driver.state() == :holding(:tripped(0)) and rig.driver.last_leg_started() == 1
+}
+
+// Runs a cycle that many nanoseconds after the first leg's start.
+fn Rig.cycle_at(edit self, time: Int) {
+  @ring.wait(@first_start * @period + time - @ring.time)
+  with Bus = edit @ring { @driver.cycle() }
+}
+
+test "a leg is released up to seven periods ahead, and after that the path has run late" {
+  var rig = rig_on(three_legs)
+  rig.run_through(-1)
+
+  // The cycles come slowly, and the answers to every other one are lost. So the second leg, which
+  // is due at 20, isn't confirmed until 10.6.
+  for cycle, time in [1_900_000, 4_800_000, 7_700_000, 10_600_000] {
+    if cycle % 2 == 0 {
+      rig.ring.garble(3, :b)
+      rig.ring.garble(0, :a)
+    }
+
+    rig.cycle_at(time)
+  }
+
+  is_late = each(false, true)
+  rig.cycle_at(13 * period + if is_late { 1 } else { 0 })
+  expect rig.phases().all(phase => phase == if is_late { :holding } else { :released })
+  rig.run_through(30)
+  if is_late {
+    expect rig.driver.state() == :holding(:late) and rig.starts() == [1, 1, 1]
+    rig.expect_near([1300, -2600, 0])
+  } else {
+    rig.expect_started(2, at: 20)
+  }
 }
