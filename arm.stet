@@ -3,11 +3,9 @@
 
 part following
 
-import ./frame { JointCount, Order, Phase, Position, Report, StartTime }
-import ./jointring { Period, Settings }
+import ./frame { Order, Period, Phase, Position, Report, StartTime }
 import ./limits { Limits }
 import ./path { Path, Periods, Soonest, Waypoint }
-import ./tracker { Tracker }
 
 must not panic
 
@@ -85,8 +83,9 @@ pub Flaw is Shown {
   }
 }
 
-// What one cycle found out about a joint.
-pub data News { report: Report? = none, is_aligned: Bool = false }
+// What one cycle found out about a joint. Only a path needs the `time` of the report, on the
+// driver's clock, which on a long ring is well after the cycle began.
+pub data News { report: Report? = none, is_aligned: Bool = false, time: Int = 0 }
 
 pub type Contact = answered | missed | unreachable
 
@@ -129,21 +128,53 @@ pub type Arm {
     every status in @statuses { status.contact is not :unreachable and status.is_aligned }
   }
 
-  // A hold leaves no target.
-  claim if @state is :holding(_) { @aim is :nothing }
+  // A hold leaves no target and no path.
+  claim match @state {
+    :holding(_) => @aim is :nothing
+    :ready => @aim is not :path
+    :staging(_) | :released(_, _) => @aim is not :nothing
+    :following => @aim is :path
+  }
+
+  // No command is out of range, and no leg is too fast.
+  claim @path.joints == @statuses.size
+  claim if @aim is not :nothing {
+    every joint, target in @targets { @limits[joint].low <= target <= @limits[joint].high }
+  }
+
+  claim if @aim is :path { @path.keeps_to(@limits) }
+
+  // On a path, each command is the next leg, with the next number and its instant in the timetable.
+  claim if @aim is :path {
+    @last_number >= @path.size
+      and if @state is :staging(number) {
+        @path.released < @path.size
+          and number == @last_number - @path.size + @path.released + 1
+          and @targets == @path.points[@path.released + 1]
+      } else {
+        @path.released > 0
+          and @targets == @path.points[@path.released]
+          and if @state is :released(number, at) {
+            number == @last_number - @path.size + @path.released
+              and at == @path.start_of(@path.released - 1)
+          }
+      }
+  }
 
   // A number that has been used is never forgotten.
   claim every method { @last_number >= old @last_number }
 
-pub fn Arm.new(joints: JointCount, settings: Settings = Settings {}) -> Arm {
-  require settings.fits(joints)
+pub fn Arm.new(take limits: List<Limits>, allowance: u32, period: Period) -> Arm {
+  require limits.size <= frame.max_joints
+  claim result.limits == limits and result.allowance == allowance and result.period == period
 
+  joints = limits.size
   Arm {
     statuses: List.filled(joints, Status {}),
     targets: List.filled(joints, i32(0)),
-    limits: settings.limits else List.filled(joints, Limits {}),
-    allowance: settings.allowance,
-    period: settings.period_ns,
+    limits,
+    allowance,
+    period,
     path: Path.new(joints),
   }
 }
@@ -154,12 +185,18 @@ pub fn Arm.hold(edit self) {
   if @state is not :holding(_) { @stop(:requested) }
 }
 
-inline fn Arm.stop(edit self, reason: Reason) {
+fn Arm.stop(edit self, reason: Reason) {
   @state = :holding(reason)
   @aim = :nothing
 }
 
 pub fn Arm.has_arrived(self) -> Bool {
+  claim result
+    == (@state is :ready and every joint, status in @statuses {
+      status.contact is :answered
+        and (@aim is :nothing or (Int(status.position) - @targets[joint]).abs() <= @allowance)
+    })
+
   if @state is not :ready { return false }
   for joint, status in @statuses {
     if status.contact is not :answered { return false }
@@ -191,7 +228,7 @@ pub fn Arm.resume(edit self) fails Refusal {
 
 pub fn Arm.move_to(edit self, targets: [Position]) -> u64 fails Refusal {
   claim if succeeds {
-    old @state is :ready and @state == :staging(result) and @targets == targets
+    old @state is :ready and @state == :staging(result) and @targets == targets and @aim is :targets
   } else {
     identical(self, old self)
   }
@@ -222,29 +259,54 @@ pub fn Arm.move_to(edit self, targets: [Position]) -> u64 fails Refusal {
 
 // The joints may remember numbers from an earlier driver.
 fn Arm.newest_number(self) -> u64 {
+  claim result >= @last_number and every status in @statuses { status.command <= result }
+
   var newest = @last_number
   for status in @statuses { newest = max(newest, status.command) }
   newest
 }
 
+// A path's next leg would have to be released for an instant that's sooner than this.
+pub spec fn Arm.is_late(self, soonest: Int) -> Bool {
+  @aim is :path and 0 < @path.released < @path.size and @path.end_of(@path.released - 1) < soonest
+}
+
 // The order for the cycle that's beginning. A command that's released now starts at `start`, unless
 // it's a later leg of a path, whose instant is fixed and mustn't be sooner.
 pub fn Arm.next_order(edit self, start: Soonest) -> Order {
+  spec is_late = (old self).is_late(start)
+  spec is_later_leg = old @aim is :path and old @path.released > 0
+
   claim identical(@statuses, old @statuses)
-  claim (result is :hold) == (old @state is :holding(_))
-  claim (@state is :holding(_)) == (old @state is :holding(_))
+  claim (result is :hold) == (old @state is :holding(_) or is_late)
+  claim (@state is :holding(_)) == (old @state is :holding(_) or is_late)
+  claim if is_late { @state == :holding(:late) } else { @aim == old @aim }
+  claim (@state is :released(_, _)) == (result is :release(_, _))
   claim if result is :release(number, _) {
     every status in @statuses { status.confirms(number) }
   }
 
   // It's released as soon as it may be, and its instant never changes.
-  claim if old @state is :staging(number) and @statuses.all(status => status.confirms(number)) {
-    result == :release(number, start)
+  claim if old @state is :staging(number)
+      and @statuses.all(status => status.confirms(number))
+      and not is_late {
+    result is :release(released, _) and released == number
   }
 
-  claim if old @state is :released(number, at) { result == :release(number, at) }
+  claim if old @state is :released(number, at) and not is_late { result == :release(number, at) }
   claim if result is :release(number, at) {
-    @state == :released(number, at) and (old @state is :released(_, _) or at == start)
+    @state == :released(number, at)
+      and (old @state is :released(_, _)
+        or at >= start
+          and at == if is_later_leg { (old @path).end_of(old @path.released - 1) } else { start })
+  }
+
+  // A leg is never staged as a plain move, or with any time but its own.
+  claim if result is :stage(number) { old @state == :staging(number) and old @aim is :targets }
+  claim if result is :stage_leg(number, duration) {
+    old @state == :staging(number)
+      and old @aim is :path
+      and duration == (old @path.spans)[old @path.released].duration
   }
 
   if @aim is :path and @path.is_late(start) { @stop(:late) }
@@ -277,10 +339,11 @@ pub fn Arm.update(edit self, news: [News], is_severed: Bool) {
   }
 
   // Otherwise a command is done just when every joint has started it, and nothing else changes.
+  claim if @state is not :holding(_) { @aim == old @aim }
   claim if @state is not :holding(_) {
     if old @state is :released(number, _)
         and every status in @statuses { status.command == number and status.phase is :started } {
-      @state is :ready
+      @state == if @aim is :path { State.following } else { State.ready }
     } else {
       @state == old @state
     }
@@ -302,7 +365,8 @@ pub fn Arm.update(edit self, news: [News], is_severed: Bool) {
 
   if @state is :holding(_) { return }
   if first_fault is some(reason) {
-    @stop(reason)
+    @state = :holding(reason)
+    @aim = :nothing
   } else if @state is :released(_, _) and @statuses.all(status => status.phase is :started) {
     @state = if @aim is :path { :following } else { :ready }
   }

@@ -158,12 +158,16 @@ test "a new driver stops the arm, and goes on from the joints' command numbers" 
   expect rig.driver.move_to([5, 6]) == 2
 }
 
+fn new_arm(joints: Size) -> Arm {
+  Arm.new(List.filled(joints, Limits {}), allowance: 100, period: 10)
+}
+
 fn answer(phase: Phase, command: u64) -> News {
   News { report: Report { phase, command, position: 0, stamp: 0 }, is_aligned: true }
 }
 
 test "a joint that confirms another number holds the arm" {
-  var arm = Arm.new(2)
+  var arm = new_arm(2)
   arm.update([answer(:holding, 4), answer(:holding, 0)], false)
   arm.resume()
   expect arm.move_to([1, 2]) == 5
@@ -173,7 +177,7 @@ test "a joint that confirms another number holds the arm" {
 
 // Command 1 has been released to two joints.
 fn released_arm() -> Arm {
-  var arm = Arm.new(2)
+  var arm = new_arm(2)
   arm.update([answer(:holding, 0), answer(:holding, 0)], false)
   arm.resume()
   _ = arm.move_to([1, 2])
@@ -207,14 +211,14 @@ test "the number of a command that no joint heard isn't used again" {
 }
 
 test "command numbers never start over" {
-  var arm = Arm.new(1)
+  var arm = new_arm(1)
   arm.update([answer(:holding, u64.max_value())], false)
   arm.resume()
   expect arm.move_to([1]) fails :out_of_numbers
 }
 
 test "a path needs a command number for each leg" {
-  var arm = Arm.new(1)
+  var arm = new_arm(1)
   arm.update([answer(:holding, u64.max_value() - 2)], false)
   arm.resume()
   still = Waypoint { targets: [0], periods: 20 }
@@ -223,7 +227,7 @@ test "a path needs a command number for each leg" {
 }
 
 test "a path runs late if a joint never says that it started the leg before" {
-  var arm = Arm.new(2, Settings { period_ns: 10 })
+  var arm = new_arm(2)
   arm.update([answer(:holding, 0), answer(:holding, 0)], false)
   arm.resume()
   _ = arm.follow(List.filled(2, Waypoint { targets: [0, 0], periods: 20 }))

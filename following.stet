@@ -4,6 +4,31 @@ part of arm
 
 // Stages the first leg, and returns its command number. The other legs get the numbers after it.
 pub fn Arm.follow(edit self, waypoints: [Waypoint]) -> u64 fails Refusal {
+  claim if fails { identical(self, old self) }
+  claim if succeeds {
+    (old self).has_arrived()
+      and @aim is :path
+      and @state == :staging(result)
+      and result > old @last_number
+      and every status in @statuses { status.command < result }
+  }
+
+  // It's taken just if it's sound, unless the command numbers have run out.
+  claim (succeeds or fails :out_of_numbers)
+    == ((old self).has_arrived()
+      and 1 <= waypoints.size <= 1000
+      and every index in 0..waypoints.size { (old self).is_sound(waypoints, index) })
+
+  // What's kept is what was given.
+  claim if succeeds {
+    @path.size == waypoints.size
+      and (every joint in 0..@targets.size { @path.points[0][joint] == (old self).standing(joint) })
+      and every leg, waypoint in waypoints {
+        @path.points[leg + 1] == waypoint.targets
+          and @path.spans[leg].duration == waypoint.periods * @period
+      }
+  }
+
   if @state is :holding(_) { fail :holding }
   if @state is not :ready { fail :busy }
   if not @has_arrived() { fail :not_arrived }
@@ -15,10 +40,14 @@ pub fn Arm.follow(edit self, waypoints: [Waypoint]) -> u64 fails Refusal {
   newest = @newest_number()
   @last_number = newest.checked_add(u64(waypoints.size)) else fail :out_of_numbers
 
-  for joint in 0..@targets.size { @targets[joint] = @standing(joint) }
+  if @aim is :nothing {
+    for joint, status in @statuses { @targets[joint] = status.position }
+  }
+
   @path.load(@targets, waypoints, @period)
+  @targets.copy_from(waypoints[0].targets)
   @aim = :path
-  @stage_leg(newest + 1)
+  @state = :staging(newest + 1)
   newest + 1
 }
 
@@ -29,9 +58,21 @@ fn Arm.standing(self, joint: Size) -> Position {
   if @aim is :nothing { @statuses[joint].position } else { @targets[joint] }
 }
 
+spec fn Arm.is_sound(self, waypoints: [Waypoint], index: Int) -> Bool {
+  waypoint = waypoints.get(index) else return false
+  waypoint.targets.size == @targets.size
+    and 20 <= waypoint.periods <= 1_000_000
+    and (index == 0 or waypoints[index - 1].targets.size == @targets.size)
+    and every joint, target in waypoint.targets {
+      from = if index == 0 { @standing(joint) } else { waypoints[index - 1].targets[joint] }
+      @limits[joint].is_safe(from, target, waypoint.periods * @period)
+    }
+}
+
 fn Arm.flaw_in(self, waypoints: [Waypoint], index: Size) -> Flaw? {
   proved require index < waypoints.size
   proved require index == 0 or waypoints[index - 1].targets.size == @targets.size
+  claim (result is none) == @is_sound(waypoints, index)
 
   waypoint = waypoints[index]
   if waypoint.targets.size != @targets.size { return :wrong_target_count }
@@ -43,11 +84,6 @@ fn Arm.flaw_in(self, waypoints: [Waypoint], index: Size) -> Flaw? {
   }
 
   none
-}
-
-inline fn Arm.stage_leg(edit self, number: u64) {
-  @targets.copy_from(@path.points[@path.released + 1])
-  @state = :staging(number)
 }
 
 fn note_starts(edit route: Path, news: [News], number: u64) {
@@ -62,15 +98,30 @@ fn note_starts(edit route: Path, news: [News], number: u64) {
   }
 }
 
-// Follows `update` in each cycle, so any other fault is found first. The clocks say when each joint
-// made its report, which on a long ring is well after the cycle began.
-pub fn Arm.keep_to_path(edit self, news: [News], clocks: [Tracker]) {
-  require news.size == @statuses.size, clocks.size == @statuses.size
+// Follows `update` in each cycle, so any other fault is found first.
+pub fn Arm.keep_to_path(edit self, news: [News]) {
+  require news.size == @statuses.size
+  claim if old @aim is not :path { identical(self, old self) }
+  claim if @state is :released(_, _) { @state == old @state }
+  claim @aim is not :path or old @aim is :path
+
+  // The arm holds if any joint has strayed, and for no other cause.
+  claim if old @aim is :path {
+    (@state is not :holding(_))
+      == every joint in 0..news.size { not (old self).has_strayed(joint, news[joint]) }
+  }
+
+  // It's only ready once every leg has started, and every joint has finished.
+  claim if old @aim is :path and @state is :ready {
+    old @state is :following
+      and @path.released == @path.size
+      and every joint in @path.progress { joint.has_finished }
+  }
 
   if @aim is not :path { return }
   for joint in 0..news.size {
     report = news[joint].report else continue
-    time = clocks[joint].steering.time_at(report.stamp)
+    time = news[joint].time
     if not @is_near(report.position, @path.position_at(joint, time)) {
       @stop(:strayed(joint))
       return
@@ -81,9 +132,16 @@ pub fn Arm.keep_to_path(edit self, news: [News], clocks: [Tracker]) {
 
   if @state is not :following { return }
   if @path.released < @path.size {
-    @stage_leg(@last_number - u64(@path.size - @path.released - 1))
+    @targets.copy_from(@path.points[@path.released + 1])
+    @state = :staging(@last_number - u64(@path.size - @path.released - 1))
   } else if @path.is_finished() {
     @state = :ready
     @aim = :targets
   }
+}
+
+spec fn Arm.has_strayed(self, joint: Size, news: News) -> Bool {
+  joint < @path.joints
+    and news.report is some(report)
+    and (Int(report.position) - @path.position_at(joint, news.time)).abs() > @allowance
 }

@@ -26,6 +26,9 @@ pub type Time = Int where 0 <= it < 1 << 60
 // A time on the driver's clock that may still lie ahead.
 pub type StartTime = Int where 0 <= it < 1 << 61
 
+// The limit keeps the watchdog within its 32 bits of the frame.
+pub type Period = Int where 1 <= it <= 1_000_000_000
+
 // How long a leg of a path takes. The limit is a million of the longest periods.
 pub type LegTime = Int where 1 <= it <= 1_000_000_000_000_000
 

@@ -228,6 +228,11 @@ fn Joint.local_start(self) -> Int { @start + @steering.offset_at(@start) }
 pub fn Joint.goal_at(self, now: Time) -> Position? {
   claim never allocates
   claim (result is none) == (@goal is none)
+  claim if @leg is some(leg) {
+    result == leg.position_at(@steering.time_at(now))
+  } else {
+    result == @goal
+  }
 
   if @leg is some(leg) { leg.position_at(@steering.time_at(now)) } else { @goal }
 }

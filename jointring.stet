@@ -28,6 +28,7 @@ const lead_periods = 2 * watchdog_periods + 1
 pub type End = frame.End
 pub type Flaw = arm.Flaw
 pub type Limits = limits.Limits
+pub type Period = frame.Period
 pub type Position = frame.Position
 pub type Reason = arm.Reason
 pub type Refusal = arm.Refusal
@@ -35,9 +36,6 @@ pub type State = arm.State
 pub type Time = frame.Time
 pub type Waypoint = path.Waypoint
 pub type Wiring = wiring.Wiring
-
-// The limit keeps the watchdog within its 32 bits of the frame.
-pub type Period = Int where 1 <= it <= 1_000_000_000
 
 pub data Settings {
   period_ns: Period = 1_000_000,  // How often you'll call `cycle`.
@@ -49,10 +47,6 @@ pub data Settings {
 
   limits: List<Limits>? = none,  // One for each joint. Without them, each has `Limits {}`.
   allowance: u32 = 100,          // How many counts a joint may be from where it should be.
-}
-
-internal fn Settings.fits(self, joints: JointCount) -> Bool {
-  @limits is none or @limits?.size == joints
 }
 
 // When a frame left the driver, and when it came back.
@@ -105,6 +99,12 @@ pub unique type Driver {
   claim @from_a.joints == @joint_count and @from_b.joints == @joint_count
   claim @news.size == @joint_count and @timing.joints == @joint_count
   claim @arm.statuses.size == @joint_count and @timing.settings == @settings
+  claim @arm.period == @settings.period_ns and @arm.allowance == @settings.allowance
+  claim if @settings.limits is some(given) {
+    @arm.limits == given
+  } else {
+    every one in @arm.limits { one == Limits {} }
+  }
 
   // A joint counts as aligned, as it must for the arm to move, only if its clock was within the
   // tolerance when it was last measured.
@@ -131,10 +131,10 @@ pub fn Driver.start(settings: Settings = Settings {}) -> Driver fails StartError
   cables = wiring.locate(joints, from_a, from_b)
   if cables is :wrong_count { fail :wrong_count(u8(counted)) }
   if joints == 0 { fail :no_joints }
-  if not settings.fits(joints) { fail :wrong_limit_count(u8(joints)) }
-  if settings.limits is some(given) and given.find_where(one => one.low > one.high) is some(joint) {
-    fail :empty_range(joint)
-  }
+
+  given = settings.limits else List.filled(joints, Limits {})
+  if given.size != joints { fail :wrong_limit_count(u8(joints)) }
+  if given.find_where(one => one.low > one.high) is some(joint) { fail :empty_range(joint) }
 
   Driver {
     joint_count: joints,
@@ -143,7 +143,7 @@ pub fn Driver.start(settings: Settings = Settings {}) -> Driver fails StartError
     from_a: Lane.new(:a, joints),
     from_b: Lane.new(:b, joints),
     news: List.filled(joints, News {}),
-    arm: Arm.new(joints, settings),
+    arm: Arm.new(given, settings.allowance, settings.period_ns),
     timing: Timing.new(joints, settings),
   }
 }
@@ -175,7 +175,8 @@ pub fn Driver.cycle(edit self) uses Bus {
   }
 
   // Each frame is sound, and sets the watchdogs to three periods. A movement starts seven periods
-  // after the cycle that first releases it, and later frames repeat that instant.
+  // after the cycle that first releases it, and later frames repeat that instant. A path's later
+  // legs start at least that long after it, just as the leg before ends.
   claim @settings == old @settings
   claim before Bus.exchange(end, bytes) {
     frame.read_header(bytes) is some(header)
@@ -185,6 +186,9 @@ pub fn Driver.cycle(edit self) uses Bus {
       and if header.order is :release(_, start) {
         if old @arm.state is :released(_, instant) {
           start == instant
+        } else if old @arm.aim is :path and old @arm.path.released > 0 {
+          start == (old @arm.path).end_of(old @arm.path.released - 1)
+            and start >= header.time + 7 * old @settings.period_ns
         } else {
           start == header.time + 7 * old @settings.period_ns
         }
@@ -193,7 +197,17 @@ pub fn Driver.cycle(edit self) uses Bus {
 
   claim if @arm.state is :released(_, instant) {
     @arm.state == old @arm.state
-      or (last Bus.now returned now and instant == now + 7 * @settings.period_ns)
+      or (last Bus.now returned now
+        and if old @arm.aim is :path and old @arm.path.released > 0 {
+          instant == (old @arm.path).end_of(old @arm.path.released - 1)
+        } else {
+          instant == now + 7 * @settings.period_ns
+        })
+  }
+
+  // No frame has a command that's out of range, or a leg that's too fast.
+  claim before Bus.exchange(_, bytes) {
+    if frame.read_order(bytes) is some(order) { (old self).is_within_limits(order) }
   }
 
   // Each joint's slot has that joint's own target and clock setting.
@@ -203,12 +217,13 @@ pub fn Driver.cycle(edit self) uses Bus {
     }
   }
 
-  claim @arm.targets == old @arm.targets
+  claim old @arm.aim is :path or @arm.targets == old @arm.targets
   claim @wiring == wiring.locate(@joint_count, @from_a.route, @from_b.route)
   claim if old @arm.state is :holding(_) or @wiring is :severed(_, _) { @arm.state is :holding(_) }
 
-  // Only what the frames bring back can make a cycle start a hold, or finish a command.
-  claim Arm.update.calls.size == 1 and Arm.hold never called
+  // Only what the frames bring back, or a late path, can make a cycle start a hold, and only the
+  // frames can finish a command.
+  claim Arm.update.calls.size == 1 and Arm.keep_to_path.calls.size == 1 and Arm.hold never called
 
   // What the driver believes of each joint comes from that joint's slot in the frames.
   claim every joint in 0..@joint_count {
@@ -255,10 +270,13 @@ pub fn Driver.cycle(edit self) uses Bus {
 
     report = answer(@wiring, @from_a, @from_b, joint)
     @news[joint] = News { report, is_aligned: @timing.is_aligned(joint, time) }
+    if @arm.aim is :path and report is some(made) {
+      @news[joint].time = @timing.clocks[joint].steering.time_at(made.stamp)
+    }
   }
 
   @arm.update(@news, is_severed: @wiring is :severed(_, _))
-  @arm.keep_to_path(@news, @timing.clocks)
+  @arm.keep_to_path(@news)
   prove if @wiring is :severed(first, _) {
     @news[first].report is none and @arm.statuses[first].contact is :unreachable
   }
@@ -268,6 +286,21 @@ spec fn Driver.setpoint(self, joint: Size) -> Setpoint? {
   Setpoint {
     target: try @arm.targets.get(joint),
     steering: (try @timing.clocks.get(joint)).steering,
+  }
+}
+
+// Whether this order may go out with the present targets. On a path, it has to stage a leg.
+spec fn Driver.is_within_limits(self, order: frame.Order) -> Bool {
+  route = @arm.path
+  every joint, target in @arm.targets {
+    bounds = @arm.limits[joint]
+    match order {
+      :hold | :carry_on => true
+      :stage(_) => @arm.aim is not :path and bounds.low <= target <= bounds.high
+      :stage_leg(_, duration) =>
+        bounds.is_safe(route.points[route.released][joint], target, duration)
+      :release(_, _) => bounds.low <= target <= bounds.high
+    }
   }
 }
 
@@ -319,6 +352,12 @@ pub fn Driver.move_to(edit self, targets: [Position]) -> u64 fails Refusal {
 // Takes a path, which the following cycles run to its end. Returns the first leg's command number,
 // and the other legs get the numbers after it. The path is copied, so you needn't keep it.
 pub fn Driver.follow(edit self, waypoints: [Waypoint]) -> u64 fails Refusal {
+  claim if succeeds {
+    (old self).has_arrived() and @state() is :following
+  } else {
+    identical(@arm, old @arm)
+  }
+
   @arm.follow(waypoints)
 }
 

@@ -12,6 +12,11 @@ pub data Limits {
   top_speed: u64 = 1_000_000,  // In counts a second. It limits a path's legs, and not plain moves.
 }
 
+// What the claims mean by a leg that may be sent. Its `duration` is in nanoseconds.
+pub spec fn Limits.is_safe(self, from: Int, to: Int, duration: Int) -> Bool {
+  @low <= to <= @high and (to - from).abs() * 1_000_000_000 <= @top_speed * duration
+}
+
 pub fn Limits.has(self, position: Position) -> Bool { @low <= position <= @high }
 
 pub fn Limits.allows(self, from: Position, to: Position, duration: LegTime) -> Bool {

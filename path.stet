@@ -1,9 +1,9 @@
 // A path's timetable: where each leg goes, when it starts, and how many have been released. It has
 // room for the longest path from the beginning, so that taking one allocates nothing.
 
-import ./frame { JointCount, LegTime, Position, StartTime }
-import ./jointring { Period }
+import ./frame { JointCount, LegTime, Period, Position, StartTime }
 import ./leg { Leg }
+import ./limits { Limits }
 
 must not panic
 
@@ -48,6 +48,15 @@ pub type Path {
       == if leg == 0 { 0 } else { @spans[leg - 1].begins + @spans[leg - 1].duration }
   }
 
+// Every leg ends in each joint's range, and needs no more than its top speed.
+pub spec fn Path.keeps_to(self, limits: [Limits]) -> Bool {
+  limits.size == @joints and every leg in 0..@size {
+    every joint in 0..@joints {
+      limits[joint].is_safe(@points[leg][joint], @points[leg + 1][joint], @spans[leg].duration)
+    }
+  }
+}
+
 pub fn Path.new(joints: JointCount) -> Path {
   Path {
     joints,
@@ -86,6 +95,10 @@ pub fn Path.start_of(self, leg: Size) -> StartTime {
   require leg < @size
 
   @start + @spans[leg].begins
+}
+
+pub spec fn Path.end_of(self, leg: Int) -> Int {
+  @start + (@spans.get(leg).map(span => span.begins + span.duration) else 0)
 }
 
 // Whether the next leg is due before the soonest instant that it could still be released for.

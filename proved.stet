@@ -2,7 +2,7 @@
 
 import ./frame { End, Position, Time }
 import ./joint { Joint }
-import ./jointring { Bus, Driver }
+import ./jointring { Bus, Driver, Waypoint }
 
 pub type Event = arrival(List<u8>, End, Time, Position) | tick(Time)
 
@@ -43,7 +43,7 @@ Adapter is Bus {
 }
 
 // Once it has started, the driver never panics or touches the heap, and each call comes to an end.
-pub fn drive(edit driver: Driver, adapter: Adapter, targets: [Position]) {
+pub fn drive(edit driver: Driver, adapter: Adapter, targets: [Position], path: [Waypoint]) {
   claim never panics
   claim never allocates
   claim never frees
@@ -51,6 +51,8 @@ pub fn drive(edit driver: Driver, adapter: Adapter, targets: [Position]) {
 
   driver.resume() catch _ {}
   _ = driver.move_to(targets) catch _ {}
+  _ = driver.follow(path) catch _ {}
   with Bus = adapter { driver.cycle() }
+  _ = (driver.state(), driver.has_arrived(), driver.last_leg_started())
   driver.hold()
 }
