@@ -1,6 +1,6 @@
 // Times the driver's own share of a cycle, on the usual ring and on the largest, whole and broken.
 
-import ../jointring { Bus, Driver, End }
+import ../jointring { Bus, Driver, End, Waypoint }
 import ../simulation { Ring }
 
 // Passes frames on to the simulation, and adds up the time that it takes.
@@ -38,9 +38,46 @@ fn measure(joints: Size, is_broken: Bool, cycles: Size) {
   )
 }
 
+// Follows the longest path of the shortest legs to its end.
+fn measure_path(joints: Size) {
+  var ring = Ring.typical(joints), stopwatch = Stopwatch {}, total = 0s, cycles = 0
+  var driver = with Bus = edit ring { Driver.start() }
+  path = List.filled_by(1000, leg => Waypoint {
+    targets: List.filled(joints, i32(if leg % 2 == 0 { 18_000 } else { 0 })),
+    periods: 20,
+  })
+
+  for _ in 0..20 {
+    ring.wait_for_tick(1_000_000)
+    with Bus = edit ring { driver.cycle() }
+  }
+
+  driver.resume()
+  asked = Clock.monotonic()
+  _ = driver.follow(path)
+  accepting = Clock.monotonic() - asked
+
+  while driver.state() is :following {
+    ring.wait_for_tick(1_000_000)
+    start = Clock.monotonic()
+    with Bus = edit ring, Bus = edit stopwatch { driver.cycle() }
+    total += Clock.monotonic() - start
+    cycles += 1
+  }
+
+  each_ns = (total - stopwatch.simulated).micros() * 1000 / max(cycles, 1)
+  Console.print(
+    "{joints} joints, on a path: accepted in {accepting.micros()} µs, {each_ns} ns a cycle, "
+      + "{driver.state()} after {cycles} cycles"
+  )
+}
+
 fn main() {
   for is_broken in [false, true] {
     measure(7, is_broken, 1_000_000)
     measure(254, is_broken, 10_000)
   }
+
+  measure_path(7)
+  measure_path(254)
 }
