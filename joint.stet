@@ -181,7 +181,13 @@ spec fn Joint.has_obeyed(
       and earlier.phase is :staged
       and number == earlier.accepted.number {
     is_in_time = now < start + @steering.offset_at(start)
-    keeps_command and @start == start and @phase == if is_in_time { :released } else { :tripped }
+    keeps_command
+      and @start == start
+      and if is_in_time {
+        @phase is :released and @goal == earlier.goal
+      } else {
+        @phase is :tripped
+      }
   } else {
     keeps_command and @start == earlier.start and @phase == earlier.phase and @goal == earlier.goal
   }
