@@ -217,6 +217,13 @@ pub fn Driver.cycle(edit self) uses Bus {
     }
   }
 
+  // A path's timetable stays as it was accepted, and no leg is passed over without being staged.
+  claim identical(@arm.path.points, old @arm.path.points)
+    and identical(@arm.path.spans, old @arm.path.spans)
+    and @arm.path.size == old @arm.path.size
+  claim @arm.path.released == old @arm.path.released
+    or old @arm.state is :staging(_) and @arm.path.released == old @arm.path.released + 1
+
   claim old @arm.aim is :path or @arm.targets == old @arm.targets
   claim @wiring == wiring.locate(@joint_count, @from_a.route, @from_b.route)
   claim if old @arm.state is :holding(_) or @wiring is :severed(_, _) { @arm.state is :holding(_) }
