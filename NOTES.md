@@ -1,8 +1,8 @@
 # Notes
 
 ## Open questions
-- **Where does a joint "stand" when it's near its last target, but not on it?** An arm that has arrived may still be closing the last of the allowance. Here the first leg runs from the last target, which is where the joint is being driven, and its speed is judged from there. After a hold there's no target, so the speed is judged from the joint's last report, and the joint sets out from where it is when the leg is staged. If something pushes it in between, the leg is longer or shorter by that much, and beyond the allowance the joint has strayed.
-- **Which fault is named when one joint of a waypoint is too fast and a higher one is out of range?** Here it's the lower joint, so "range before speed" only decides between one joint's two faults. A waypoint with the wrong number of targets, or else a bad time, is refused for that, and names no joint.
+- **What should new limits do to a command that they rule out, and that's still to be sent?** The ticket has a change take effect at once and the work go on, but then that command would break rule 9. Here the rule wins, and just that change is refused, as `conflicts_with_command`. The work goes on under the old limits. To have the new ones at once, hold the arm first, or else ask again once the command has started. The other way to keep rule 9 would be to accept the change and hold the arm.
+- **Should new limits stop a movement that has already started?** Here they don't, as the ticket says, and nothing more is sent for it. So a plain move or a leg that every joint has started runs to its end, even if that's outside the new range, or it's above the new top speed. An operator who needs the room at once has to hold the arm.
 
 ## Rules that must always hold
 1. The arm is never told to move until every joint has confirmed the same command number.
@@ -16,9 +16,10 @@
 6. A cycle sends one frame in each direction, and nothing allocates once the driver has started.
 7. A damaged frame never moves a joint, and never crashes a joint or the driver.
 8. Until it's stopped, every joint on a path is driven to the same fraction of the same leg at the same instant, to within the clock tolerance and one count. Rule 4's limits apply.
-9. No command outside a joint's range, and no leg above its top speed, is ever sent.
+9. No command outside a joint's range, and no leg above its top speed, is ever sent. That goes by the limits at the time of each frame that stages or releases it.
 10. Each leg is a command of its own, so rules 1 to 4 apply to it. It's released at least seven periods ahead, for the instant that the leg before it ends, or the arm holds. It never starts late.
 11. A joint that reports from further than the allowance off its path holds the arm. Any hold drops the rest of the path.
+12. A change of limits never sets a joint moving, and never alters another joint's limits. One that's refused leaves everything as it was.
 
 ## Other rules
 - A joint is unreachable at once if the frames from both ends came back without it, and otherwise when it has missed two cycles in a row.
@@ -28,7 +29,11 @@
 - After a plain move, `ready` means that every joint has started it, and not that it has arrived. A new move replaces the target of a joint that's still moving. Top speeds and straying don't apply to plain moves.
 - A path takes a command number for each of its legs when it's accepted, whether or not they all run.
 - An arm that's holding, is busy or hasn't arrived says so before it looks at a path, and one that's holding or busy says so before it looks at a move's range.
-- A joint that stands outside its range may be moved or led back into it.
+- Of two joints at fault in one waypoint, the lower is named, and for one joint, range comes before speed. A waypoint with the wrong number of targets, or else a bad time, is refused for that, and names no joint.
+- A first leg runs from the last target, even if the joint is still closing in on it. After a hold it runs from where the joint is when it's staged, and its speed is judged from the last report.
+- A joint that stands outside its range stays there, and may be moved or led back into it.
+- A joint's limits can be changed in any state, whether or not it can be reached. The change uses no command number, and leaves the state and the timing of any work alone. It outlasts holds, resumes and a restart of the joint, but a new driver goes by its own settings.
+- A change of limits is refused if there's no such joint, or else if the range is empty, or else if it rules out a command that's still to be sent. A move or a leg is still to be sent until every joint has reported starting it, or a hold drops it.
 - Straying is judged from a path's acceptance until the arm is `ready`, by each joint's newest report in a cycle. Before the first leg, the path has the joint where that leg begins. Any other fault in the same cycle is named first, and then the lowest joint that strayed.
 - The joints needn't report a leg's start, or the path's end, in the same cycle. A leg that a hold stops before every joint has reported it doesn't count as started, even if they have all moved along it.
 - A new driver goes on from the highest command number that the joints remember.
