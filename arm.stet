@@ -51,6 +51,9 @@ pub type Refusal =
   | not_arrived
   | wrong_waypoint_count
   | bad_waypoint(Size, Flaw)
+  | no_such_joint
+  | empty_range
+  | conflicts_with_command
 
 pub Refusal is Shown {
   fn text(self) -> Text {
@@ -65,6 +68,9 @@ pub Refusal is Shown {
       :not_arrived => "the arm hasn't arrived"
       :wrong_waypoint_count => "a path needs 1 to {path.max_waypoints} waypoints"
       :bad_waypoint(index, flaw) => "at waypoint {index}, {flaw}"
+      :no_such_joint => "there's no such joint"
+      :empty_range => "the range is empty"
+      :conflicts_with_command => "a move or a leg that's still to be sent would break those limits"
     }
   }
 }
@@ -255,6 +261,32 @@ pub fn Arm.move_to(edit self, targets: [Position]) -> u64 fails Refusal {
   @last_number = number
   @state = :staging(number)
   number
+}
+
+pub fn Arm.set_limits(edit self, joint: Int, limits: Limits) fails Refusal {
+  if not (0 <= joint < @limits.size) { fail :no_such_joint }
+  if limits.is_empty() { fail :empty_range }
+  if not @can_go_on_within(joint, limits) { fail :conflicts_with_command }
+
+  @limits[joint] = limits
+}
+
+// Whether all that's still to be sent to a joint keeps to these limits.
+fn Arm.can_go_on_within(self, joint: Size, limits: Limits) -> Bool {
+  require joint < @targets.size
+
+  match @aim {
+    :nothing => true
+    :targets => @state is :ready or limits.has(@targets[joint])
+    :path => @path.fits(joint, limits, first_leg: @first_leg_to_send())
+  }
+}
+
+// A release is sent again in each cycle, until every joint has reported the start.
+fn Arm.first_leg_to_send(self) -> Size {
+  require @aim is :path
+
+  if @state is :released(_, _) { @path.released - 1 } else { @path.released }
 }
 
 // The joints may remember numbers from an earlier driver.

@@ -45,7 +45,7 @@ pub data Settings {
   // break could be hiding some.
   joints: JointCount? = none,
 
-  limits: List<Limits>? = none,  // One for each joint. Without them, each has `Limits {}`.
+  limits: List<Limits>? = none,  // What each joint begins with. Without them, it's `Limits {}`.
   allowance: u32 = 100,          // How many counts a joint may be from where it should be.
 }
 
@@ -134,7 +134,7 @@ pub fn Driver.start(settings: Settings = Settings {}) -> Driver fails StartError
 
   given = settings.limits else List.filled(joints, Limits {})
   if given.size != joints { fail :wrong_limit_count(u8(joints)) }
-  if given.find_where(one => one.low > one.high) is some(joint) { fail :empty_range(joint) }
+  if given.find_where(one => one.is_empty()) is some(joint) { fail :empty_range(joint) }
 
   Driver {
     joint_count: joints,
@@ -366,6 +366,20 @@ pub fn Driver.follow(edit self, waypoints: [Waypoint]) -> u64 fails Refusal {
   }
 
   @arm.follow(waypoints)
+}
+
+// Gives one joint a new range and top speed, at once and in any state. Any move or path goes on, so
+// the change is refused if it rules out a move or a leg that not every joint has reported starting.
+// One that has started runs to its end, even beyond the new limits. To stop either, `hold` first.
+pub fn Driver.set_limits(edit self, joint: Int, limits: Limits) fails Refusal {
+  @arm.set_limits(joint, limits)
+}
+
+// A joint's present limits, which are those of the settings until they're changed.
+pub fn Driver.limits(self, joint: Size) -> Limits {
+  require joint < @joint_count
+
+  @arm.limits[joint]
 }
 
 // The last leg that every joint reported starting, counting from 0. It outlasts the path, and any

@@ -1,7 +1,7 @@
 // Runs paths on the simulated ring, and judges them by the motors' true positions. Times are in
 // periods after the first leg's start.
 
-import ./jointring { Bus, Settings, Waypoint }
+import ./jointring { Bus, Limits, Settings, Waypoint }
 import ./rig { Rig }
 import ./simulation { Crystal, Ring }
 
@@ -19,10 +19,6 @@ fn rig_on(waypoints: [Waypoint], seed: Int = 0, settings: Settings = Settings {}
   var rig = Rig.ready(waypoints[0].targets.size, seed, settings)
   expect rig.driver.follow(waypoints) == 1
   rig
-}
-
-fn Rig.expect_near(self, positions: [Int]) {
-  for joint, position in @positions() { expect (position - positions[joint]).abs() <= 3 }
 }
 
 // Every joint has applied that many commands, and the last one at that time.
@@ -325,4 +321,60 @@ test "a leg is released up to seven periods ahead, and after that the path has r
   } else {
     rig.expect_started(2, at: 20)
   }
+}
+
+test "a path goes on with the same timing through a change of limits" {
+  var rig = rig_on(three_legs)
+  rig.run_to(10.5)
+  rig.driver.set_limits(2, Limits { low: -1000, high: 1000, top_speed: 100_000 })
+  expect rig.driver.state() is :following
+  rig.run_to(40.0)
+  rig.expect_near([2000, 0, 300])
+  rig.run_to(70.0)
+  rig.expect_near([1000, 2000, 300])
+  rig.run_to(80.0)
+  expect rig.positions() == [0, 0, 0]
+  rig.run_through(81)
+  expect rig.driver.has_arrived()
+  rig.expect_started(3, at: 60)
+  expect rig.driver.move_to([0, 0, 1001]) fails :out_of_range(2)
+}
+
+test "a change can't rule out a leg until every joint has started it, and the path goes on" {
+  // Each has a joint, limits that only just fit, and ones that rule out the leg that starts then.
+  (joint, enough, too_tight, start) = each(
+    (1, Limits { low: -4000 }, Limits { low: -3999 }, 0),
+    (1, Limits { high: 4000 }, Limits { high: 3999 }, 20),
+    (0, Limits { low: 0 }, Limits { low: 1 }, 60),
+    (2, Limits { top_speed: 30_000 }, Limits { top_speed: 29_999 }, 60),
+  )
+
+  for cycle in -9..=80 {
+    var rig = rig_on(three_legs)
+    rig.run_through(cycle)
+    rig.driver.set_limits(joint, enough)
+    if cycle < start {
+      expect rig.driver.set_limits(joint, too_tight) fails :conflicts_with_command
+      expect rig.driver.limits(joint) == enough
+    } else {
+      rig.driver.set_limits(joint, too_tight)
+      expect rig.driver.limits(joint) == too_tight
+    }
+
+    rig.run_through(81)
+    expect rig.driver.has_arrived() and rig.positions() == [0, 0, 0]
+    rig.expect_started(3, at: 60)
+  }
+}
+
+test "a hold makes way for limits that the path would break" {
+  var rig = rig_on(three_legs)
+  rig.run_to(10.5)
+  slow = Limits { top_speed: 1000 }
+  expect rig.driver.set_limits(1, slow) fails :conflicts_with_command
+  rig.driver.hold()
+  rig.driver.set_limits(1, slow)
+  rig.run(2)
+  rig.driver.resume()
+  expect rig.driver.follow(three_legs) fails :bad_waypoint(0, :too_fast(1))
 }

@@ -17,6 +17,8 @@ pub spec fn Limits.is_safe(self, from: Int, to: Int, duration: Int) -> Bool {
   @low <= to <= @high and (to - from).abs() * 1_000_000_000 <= @top_speed * duration
 }
 
+pub fn Limits.is_empty(self) -> Bool { @low > @high }
+
 pub fn Limits.has(self, position: Position) -> Bool { @low <= position <= @high }
 
 pub fn Limits.allows(self, from: Position, to: Position, duration: LegTime) -> Bool {

@@ -102,3 +102,123 @@ test "a refusal says what's wrong, and where" {
   expect "{jointring.Refusal.bad_waypoint(4, :too_fast(1))}"
     == "at waypoint 4, joint 1 would have to go above its top speed"
 }
+
+fn Rig.limits(self) -> List<Limits> {
+  List.filled_by(@driver.joint_count, joint => @driver.limits(joint))
+}
+
+const tight = Limits { low: -1000, high: 1000, top_speed: 100_000 }
+
+test "new limits read back, move nothing, use no command number, and bind the next move" {
+  var rig = Rig.ready(3)
+  rig.driver.set_limits(2, tight)
+  expect rig.limits() == [Limits {}, Limits {}, tight]
+  rig.run(20)
+  expect rig.driver.state() is :ready and rig.starts() == [0, 0, 0]
+
+  expect rig.driver.move_to([0, 0, 1001]) fails :out_of_range(2)
+  expect rig.driver.move_to([5000, 0, 1000]) == 1
+  rig.run(15)
+  expect rig.driver.has_arrived() and rig.positions() == [5000, 0, 1000]
+}
+
+test "a top speed that's raised above the settings' counts at once" {
+  limits: List<Limits> = [Limits {}, Limits { top_speed: 100_000 }, Limits {}]
+  var rig = Rig.ready(3, settings: Settings { limits })
+  expect rig.limits() == limits
+  expect rig.driver.follow([to([0, 4000, 0])]) fails :bad_waypoint(0, :too_fast(1))
+  rig.driver.set_limits(1, Limits { top_speed: 200_000 })
+  expect rig.driver.follow([to([0, 4000, 0])]) == 1
+  rig.run_to(10.0)
+  rig.expect_near([0, 2000, 0])
+}
+
+test "a change is refused for an empty range or a joint that doesn't exist, and says which" {
+  var rig = Rig.ready(3)
+  empty = Limits { low: 5, high: 4, top_speed: 7 }
+  expect rig.driver.set_limits(0, empty) fails :empty_range
+  expect rig.driver.set_limits(
+    each(3, -1, Int.max_value()),
+    each(tight, empty),
+  ) fails :no_such_joint
+  expect rig.limits() == [Limits {}, Limits {}, Limits {}]
+
+  rig.driver.set_limits(0, Limits { low: 0, high: 0 })
+  expect rig.driver.limits(0) == Limits { low: 0, high: 0 }
+}
+
+test "a joint at rest outside its new range stays there, and can be led or moved back in" {
+  var rig = Rig.ready(3)
+  _ = rig.driver.move_to([3000, 0, 0])
+  rig.run_through(4)
+  rig.driver.set_limits(0, Limits { low: -1000, high: 1000 })
+  rig.run(20)
+  expect rig.positions() == [3000, 0, 0] and rig.driver.state() is :ready
+  expect rig.driver.has_arrived()
+  expect rig.driver.move_to([3000, 1, 0]) fails :out_of_range(0)
+
+  if each(true, false) {
+    expect rig.driver.follow([to([1000, 0, 0])]) == 2
+    rig.run_to(33.0 + 10.0)
+    rig.expect_near([2000, 0, 0])
+  } else {
+    expect rig.driver.move_to([1000, 0, 0]) == 2
+  }
+
+  rig.run_through(54)
+  expect rig.positions() == [1000, 0, 0]
+}
+
+test "an unreachable joint's new limits outlast the hold and its restart, but not the driver" {
+  var rig = Rig.ready(3)
+  for link in [1, 2] { rig.ring.break_link(link) }
+  rig.run()
+  rig.driver.set_limits(1, Limits { low: -500, high: 500 })
+  expect rig.driver.state() == :holding(:unreachable(1))
+
+  for link in [1, 2] { rig.ring.mend_link(link) }
+  rig.ring.restart_joint(1)
+  rig.run(15)
+  rig.driver.resume()
+  expect rig.driver.move_to([0, 501, 0]) fails :out_of_range(1)
+  _ = rig.driver.move_to([0, 500, 0])
+  rig.run(12)
+  expect rig.driver.has_arrived() and rig.positions() == [0, 500, 0]
+  expect Rig.new(rig.ring).driver.limits(1) == Limits {}
+}
+
+test "limits can be changed over a cable that works in only one direction" {
+  var rig = Rig.ready(3)
+  rig.ring.garble(1, :a, frames: 100)
+  rig.run(5)
+  rig.driver.set_limits(2, tight)
+  expect rig.driver.move_to([0, 0, 1001]) fails :out_of_range(2)
+  _ = rig.driver.move_to([0, 0, 1000])
+  rig.run(12)
+  expect rig.positions() == [0, 0, 1000]
+}
+
+test "a plain move goes on through a change, and can't be ruled out until it has started" {
+  var rig = Rig.ready(3)
+  _ = rig.driver.move_to([0, 5000, 0])
+  cycle = each(-9..4)
+  rig.run_through(cycle)
+  state = rig.driver.state()
+
+  // Top speeds don't apply to plain moves.
+  just_enough = Limits { low: 5000, high: 5000, top_speed: 0 }
+  rig.driver.set_limits(1, just_enough)
+  too_tight = each(Limits { high: 4999 }, Limits { low: 5001 })
+  if cycle < 0 {
+    expect rig.driver.set_limits(1, too_tight) fails :conflicts_with_command
+    expect rig.driver.limits(1) == just_enough
+  } else {
+    rig.driver.set_limits(1, too_tight)
+  }
+
+  expect rig.driver.state() == state
+  rig.run_to(4.5)
+  rig.expect_near([0, 4500, 0])
+  rig.run_through(6)
+  expect rig.driver.has_arrived() and rig.positions() == [0, 5000, 0]
+}

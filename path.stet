@@ -91,6 +91,18 @@ pub fn Path.load(edit self, origin: [Position], waypoints: [Waypoint], period: P
   @forget_progress()
 }
 
+// Whether one joint's share of the path keeps to these limits, from that leg on.
+pub fn Path.fits(self, joint: Size, limits: Limits, first_leg: Size) -> Bool {
+  require joint < @joints
+
+  for index in first_leg..@size {
+    Leg { from, to, duration, .. } = @leg(index, joint)
+    if not (limits.has(to) and limits.allows(from, to, duration)) { return false }
+  }
+
+  true
+}
+
 pub fn Path.start_of(self, leg: Size) -> StartTime {
   require leg < @size
 

@@ -53,3 +53,7 @@ pub fn Rig.positions(self) -> List<i32> { @ring.nodes.map(node => node.position)
 pub fn Rig.starts(self) -> List<Size> { @ring.nodes.map(node => node.starts) }
 
 pub fn Rig.phases(self) -> List<Phase> { @ring.nodes.map(node => node.controller.phase) }
+
+pub fn Rig.expect_near(self, positions: [Int]) {
+  for joint, position in @positions() { expect (position - positions[joint]).abs() <= 3 }
+}
