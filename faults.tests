@@ -2,7 +2,7 @@
 
 import random
 import ./frame { End }
-import ./jointring { Bus, Trip, Waypoint }
+import ./jointring { Bus, Limits, Trip, Waypoint }
 import ./rig { Rig }
 
 const joints = 4
@@ -198,6 +198,118 @@ test "until it's stopped, every joint keeps to its path, whatever fails" (seed: 
 
 test "a long run with faults still gets paths to their end" {
   expect follow_with_faults(1, 20_000) > 50
+}
+
+// One joint's share of a command, as it left the driver. Only a leg has a speed.
+data Sent { target: Int, speed: F64 = 0.0 }
+
+fn Sent.breaks(self, limits: Limits) -> Bool {
+  @target < limits.low or @target > limits.high or @speed > F64(limits.top_speed)
+}
+
+// Reads the commands off the cable, and knows nothing of the driver's limits.
+type Listener {
+  commands: Map<u64, List<Sent>> = Map(),
+  goals: List<Int> = [],         // Where the next leg would begin.
+  heard: List<List<Sent>> = [],  // One for each frame that staged or released a command.
+}
+
+Listener is Bus {
+  forward now
+
+  fn exchange(edit self, end: End, edit bytes: [u8]) -> Bus.exchange {
+    order = frame.read_order(bytes) else panic("the driver's frames are sound")
+    if order is :stage_leg(number, duration) and not @commands.has(number) {
+      targets = List.filled_by(joints, joint => target_in(bytes, joint))
+      @commands[number] = List.filled_by(joints, joint => Sent {
+        target: targets[joint],
+        speed: F64((targets[joint] - @goals[joint]).abs()) * 1e9 / F64(duration),
+      })
+
+      @goals = targets
+    } else if order is :stage(number) {
+      @commands[number] = List.filled_by(joints, joint => Sent { target: target_in(bytes, joint) })
+    }
+
+    if order is :stage(number) | :stage_leg(number, _) | :release(number, _) {
+      @heard.push(@commands[number])
+    }
+
+    Bus.exchange(end, edit bytes)
+  }
+}
+
+fn target_in(bytes: [u8], joint: Size) -> Int {
+  frame.read_setpoint(bytes, joint)?.target else panic("each joint has a slot")
+}
+
+// Changes limits at random on one arm, and never on its twin, which gets the same faults and work.
+// Returns how many changes were made during a path, and how many were refused.
+fn change_limits_with_faults(seed: Int, cycles: Size) -> (Int, Int) {
+  var rig = Rig.ready(joints, seed), twin = Rig.ready(joints, seed), rng = random.new(seed)
+  var limits = List.filled(joints, Limits {}), listener = Listener {}, made = 0, refused = 0
+  for _ in 0..cycles {
+    if rng.below(3) == 0 {
+      var same_rng = copy rng
+      twin.disturb(edit same_rng)
+      rig.disturb(edit rng)
+    }
+
+    rig.driver.resume() catch _ {}
+    twin.driver.resume() catch _ {}
+    if rig.driver.has_arrived() {
+      limits.fill(Limits {})
+      for joint in 0..joints { rig.driver.set_limits(joint, Limits {}) }
+      listener.goals = rig.positions().map(position => Int(position))
+      waypoints = random_path(rig.positions(), edit rng)
+      if rng.below(3) == 0 {
+        expect rig.driver.move_to(waypoints[0].targets) == twin.driver.move_to(waypoints[0].targets)
+      } else {
+        expect rig.driver.follow(waypoints) == twin.driver.follow(waypoints)
+      }
+    }
+
+    joint = rng.below(joints)
+    position = rig.positions()[joint]
+    wanted = Limits {
+      low: position - i32(rng.below(50_000)),
+      high: position + i32(rng.below(50_000)),
+      top_speed: u64(rng.below(1_500_000)),
+    }
+
+    {
+      rig.driver.set_limits(joint, wanted)
+      limits[joint] = wanted
+      if rig.driver.state() is :following { made += 1 }
+    } catch refusal {
+      expect refusal is :conflicts_with_command and rig.driver.state() is not :ready | :holding(_)
+      refused += 1
+    }
+
+    twin.run()
+    rig.ring.wait_for_tick(rig.period)
+    with Bus = edit rig.ring, Bus = edit listener { rig.driver.cycle() }
+    for index in 0..joints {
+      expect rig.driver.limits(index) == limits[index]
+      for command in listener.heard { expect not command[index].breaks(limits[index]) }
+    }
+
+    listener.heard.clear()
+    expect rig.driver.state() == twin.driver.state() and rig.positions() == twin.positions()
+  }
+
+  (made, refused)
+}
+
+test "no frame breaks the limits of its time, and no change alters the work, whatever fails" (
+  seed: Int,
+) {
+  _ = change_limits_with_faults(seed, 300)
+}
+
+test "a long run with faults both makes and refuses changes of limits" {
+  (made, refused) = change_limits_with_faults(1, 10_000)
+  expect made > 1000 and refused > 1000
 }
 
 // An adapter that passes on the frames, but rewrites some bytes and gives them a good checksum.
