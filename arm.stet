@@ -142,13 +142,18 @@ pub type Arm {
     :following => @aim is :path
   }
 
-  // No command is out of range, and no leg is too fast.
+  // No command that's still to be sent is out of range, and no such leg is too fast.
   claim @path.joints == @statuses.size
-  claim if @aim is not :nothing {
+  claim if @state is :staging(_) | :released(_, _) {
     every joint, target in @targets { @limits[joint].low <= target <= @limits[joint].high }
   }
 
-  claim if @aim is :path { @path.keeps_to(@limits) }
+  claim if @aim is :path {
+    @path.keeps_to(
+      @limits,
+      if @state is :released(_, _) { @path.released - 1 } else { @path.released },
+    )
+  }
 
   // On a path, each command is the next leg, with the next number and its instant in the timetable.
   claim if @aim is :path {
@@ -264,11 +269,50 @@ pub fn Arm.move_to(edit self, targets: [Position]) -> u64 fails Refusal {
 }
 
 pub fn Arm.set_limits(edit self, joint: Int, limits: Limits) fails Refusal {
+  claim if fails { identical(self, old self) }
+  claim @differs_only_in_limits(old self)
+  claim every other in 0..@limits.size {
+    @limits[other] == if succeeds and other == joint { limits } else { (old @limits)[other] }
+  }
+
+  claim if not (0 <= joint < @limits.size) {
+    fails :no_such_joint
+  } else if limits.low > limits.high {
+    fails :empty_range
+  } else if (old self).would_break(joint, limits) {
+    fails :conflicts_with_command
+  } else {
+    succeeds
+  }
+
   if not (0 <= joint < @limits.size) { fail :no_such_joint }
   if limits.is_empty() { fail :empty_range }
   if not @can_go_on_within(joint, limits) { fail :conflicts_with_command }
 
   @limits[joint] = limits
+}
+
+pub spec fn Arm.differs_only_in_limits(self, earlier: Arm) -> Bool {
+  identical(self, Arm { ..earlier, limits: @limits })
+}
+
+// Whether the command that's going out, or a leg that's yet to be released, is beyond these limits.
+pub spec fn Arm.would_break(self, joint: Int, limits: Limits) -> Bool {
+  if not (0 <= joint < @targets.size) { return false }
+  if @aim is not :path {
+    return @state is :staging(_) | :released(_, _)
+      and not (limits.low <= @targets[joint] <= limits.high)
+  }
+
+  not every leg in 0..@path.size {
+    if leg >= @path.released or leg == @path.released - 1 and @state is :released(_, _) {
+      limits.is_safe(
+        @path.points[leg][joint],
+        @path.points[leg + 1][joint],
+        @path.spans[leg].duration,
+      )
+    }
+  }
 }
 
 // Whether all that's still to be sent to a joint keeps to these limits.

@@ -100,11 +100,9 @@ pub unique type Driver {
   claim @news.size == @joint_count and @timing.joints == @joint_count
   claim @arm.statuses.size == @joint_count and @timing.settings == @settings
   claim @arm.period == @settings.period_ns and @arm.allowance == @settings.allowance
-  claim if @settings.limits is some(given) {
-    @arm.limits == given
-  } else {
-    every one in @arm.limits { one == Limits {} }
-  }
+
+  // Limits last until they're changed.
+  claim every method except [set_limits] { @arm.limits == old @arm.limits }
 
   // A joint counts as aligned, as it must for the arm to move, only if its clock was within the
   // tolerance when it was last measured.
@@ -116,6 +114,13 @@ pub unique type Driver {
 // Counts the joints, which also stops them, and allocates all that the driver will ever need.
 pub fn Driver.start(settings: Settings = Settings {}) -> Driver fails StartError uses Bus {
   claim if succeeds { result.settings == settings }
+  claim if succeeds {
+    if settings.limits is some(given) {
+      result.arm.limits == given
+    } else {
+      every one in result.arm.limits { one == Limits {} }
+    }
+  }
 
   from_a = count_from(:a)
   from_b = count_from(:b)
@@ -306,6 +311,10 @@ spec fn Driver.is_within_limits(self, order: frame.Order) -> Bool {
       :stage(_) => @arm.aim is not :path and bounds.low <= target <= bounds.high
       :stage_leg(_, duration) =>
         bounds.is_safe(route.points[route.released][joint], target, duration)
+      :release(_, _) if @arm.aim is :path => {
+        leg = if @arm.state is :released(_, _) { route.released - 1 } else { route.released }
+        bounds.is_safe(route.points[leg][joint], target, route.spans[leg].duration)
+      }
       :release(_, _) => bounds.low <= target <= bounds.high
     }
   }
@@ -372,6 +381,18 @@ pub fn Driver.follow(edit self, waypoints: [Waypoint]) -> u64 fails Refusal {
 // the change is refused if it rules out a move or a leg that not every joint has reported starting.
 // One that has started runs to its end, even beyond the new limits. To stop either, `hold` first.
 pub fn Driver.set_limits(edit self, joint: Int, limits: Limits) fails Refusal {
+  claim succeeds
+    == (0 <= joint < @joint_count
+      and limits.low <= limits.high
+      and not (old @arm).would_break(joint, limits))
+  claim every other in 0..@joint_count {
+    @limits(other) == if succeeds and other == joint { limits } else { (old self).limits(other) }
+  }
+
+  // Nothing else changes, so no joint is set moving, and no work is disturbed.
+  claim identical(self, Driver { ..old self, arm: @arm }) and @arm.differs_only_in_limits(old @arm)
+  claim if fails { identical(self, old self) }
+
   @arm.set_limits(joint, limits)
 }
 

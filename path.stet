@@ -48,9 +48,9 @@ pub type Path {
       == if leg == 0 { 0 } else { @spans[leg - 1].begins + @spans[leg - 1].duration }
   }
 
-// Every leg ends in each joint's range, and needs no more than its top speed.
-pub spec fn Path.keeps_to(self, limits: [Limits]) -> Bool {
-  limits.size == @joints and every leg in 0..@size {
+// From that one on, every leg ends in each joint's range, and needs no more than its top speed.
+pub spec fn Path.keeps_to(self, limits: [Limits], first_leg: Int) -> Bool {
+  limits.size == @joints and first_leg >= 0 and every leg in first_leg..@size {
     every joint in 0..@joints {
       limits[joint].is_safe(@points[leg][joint], @points[leg + 1][joint], @spans[leg].duration)
     }
@@ -94,6 +94,9 @@ pub fn Path.load(edit self, origin: [Position], waypoints: [Waypoint], period: P
 // Whether one joint's share of the path keeps to these limits, from that leg on.
 pub fn Path.fits(self, joint: Size, limits: Limits, first_leg: Size) -> Bool {
   require joint < @joints
+  claim result == every leg in first_leg..@size {
+    limits.is_safe(@points[leg][joint], @points[leg + 1][joint], @spans[leg].duration)
+  }
 
   for index in first_leg..@size {
     Leg { from, to, duration, .. } = @leg(index, joint)

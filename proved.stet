@@ -2,7 +2,7 @@
 
 import ./frame { End, Position, Time }
 import ./joint { Joint }
-import ./jointring { Bus, Driver, Waypoint }
+import ./jointring { Bus, Driver, Limits, Waypoint }
 
 pub type Event = arrival(List<u8>, End, Time, Position) | tick(Time)
 
@@ -55,4 +55,15 @@ pub fn drive(edit driver: Driver, adapter: Adapter, targets: [Position], path: [
   with Bus = adapter { driver.cycle() }
   _ = (driver.state(), driver.has_arrived(), driver.last_leg_started())
   driver.hold()
+}
+
+// The same goes for changing limits, with any joint number, and for reading each joint's.
+pub fn change_limits(edit driver: Driver, joint: Int, limits: Limits) {
+  claim never panics
+  claim never allocates
+  claim never frees
+  claim terminates
+
+  driver.set_limits(joint, limits) catch _ {}
+  for index in 0..driver.joint_count { _ = driver.limits(index) }
 }
