@@ -1,6 +1,6 @@
 // Times the driver's own share of a cycle, on the usual ring and on the largest, whole and broken.
 
-import ../jointring { Bus, Driver, End, Waypoint }
+import ../jointring { Bus, Driver, End, Limits, Waypoint }
 import ../simulation { Ring }
 
 // Passes frames on to the simulation, and adds up the time that it takes.
@@ -38,7 +38,7 @@ fn measure(joints: Size, is_broken: Bool, cycles: Size) {
   )
 }
 
-// Follows the longest path of the shortest legs to its end.
+// Follows the longest path of the shortest legs to its end, with every joint's limits narrowed.
 fn measure_path(joints: Size) {
   var ring = Ring.typical(joints), stopwatch = Stopwatch {}, total = 0s, cycles = 0
   var driver = with Bus = edit ring { Driver.start() }
@@ -57,6 +57,10 @@ fn measure_path(joints: Size) {
   _ = driver.follow(path)
   accepting = Clock.monotonic() - asked
 
+  began = Clock.monotonic()
+  for joint in 0..joints { driver.set_limits(joint, Limits { low: 0, high: 18_000 }) }
+  changing_ns = (Clock.monotonic() - began).micros() * 1000 / joints
+
   while driver.state() is :following {
     ring.wait_for_tick(1_000_000)
     start = Clock.monotonic()
@@ -68,7 +72,7 @@ fn measure_path(joints: Size) {
   each_ns = (total - stopwatch.simulated).micros() * 1000 / max(cycles, 1)
   Console.print(
     "{joints} joints, on a path: accepted in {accepting.micros()} µs, {each_ns} ns a cycle, "
-      + "{driver.state()} after {cycles} cycles"
+      + "{changing_ns} ns to change a joint's limits, {driver.state()} after {cycles} cycles"
   )
 }
 
