@@ -60,11 +60,13 @@ fn main() {
 
 | Call | What it does |
 |-|-|
-| `Driver.start(settings)` | Counts and stops the joints. `Settings` has the period (1 ms), the clock tolerance (500 ns), the allowance (100 counts), each joint's `Limits` and, to start on a broken ring, the number of joints. `Limits` has a range, ends included (any position), and a top speed for paths (1,000,000 counts a second). It fails if there aren't limits for each joint, or a range is empty. |
+| `Driver.start(settings)` | Counts and stops the joints. `Settings` has the period (1 ms), the clock tolerance (500 ns), the allowance (100 counts), each joint's first `Limits` and, to start on a broken ring, the number of joints. `Limits` has a range, ends included (any position), and a top speed for paths (1,000,000 counts a second). It fails if there aren't limits for each joint, or a range is empty. |
 | `cycle()` | Sends one frame from each end. Call it once in every period. |
 | `resume()` | Ends a hold, if every joint has confirmed the hold and has its clock aligned. |
 | `move_to(targets)` | Stages a plain move, in which each joint goes as fast as it can, and returns its command number. It's refused out of range, during a path, and until the last move has started. |
 | `follow(waypoints)` | Takes a path of 1 to 1,000 waypoints, each with a target for every joint and a leg of 20 to 1,000,000 periods, and returns the first leg's command number. It's refused unless the arm has arrived. A waypoint that's malformed, out of range or too fast gets the whole path refused, as in `bad_waypoint(1, too_fast(2))` for waypoint 1 and joint 2. |
+| `set_limits(joint, limits)` | Gives one joint a new range and top speed, at once and in any state, whether or not it can be reached. Any move or path goes on. It's refused as `no_such_joint` or `empty_range`, or as `conflicts_with_command` if a move or a leg that not every joint has reported starting would break the new limits. One that has started runs to its end, even beyond them. To stop either, call `hold` first. |
+| `limits(joint)` | That joint's present limits. |
 | `has_arrived()` | Whether the arm is `ready`, and in the last cycle every joint answered from within the allowance of its last target. A hold leaves no target. |
 | `last_leg_started()` | The last leg that every joint reported starting, counting from 0, until the next move or path is accepted. |
 | `hold()` | Stops every joint in the next cycle, and drops the rest of any path. |
@@ -84,7 +86,7 @@ For hardware, provide the `Bus` port yourself: a clock, and a call that sends a 
 - **Holds.** The arm holds if a joint is unreachable, has stopped by itself, answers wrongly or loses its clock. On a path it also holds if a joint is more than the allowance off it (`strayed(joint)`), or a leg can't be released seven periods ahead (`late`). A joint that hears nothing for three periods stops by itself.
 - **Limits.** A fault or a hold in the last five periods before the instant can leave some joints starting without the others, until the hold or their watchdogs stop them. A sudden change in a crystal's drift, or a delay that can't be measured, can put a start outside the tolerance. Rule 4 in NOTES.md has the exact limits, which apply to each leg of a path too.
 
-The driver's share of a cycle was measured at about 0.8 µs for 7 joints and 17 µs for 254, and about a quarter more on a path. `follow` checks and copies the whole path at once, which for 1,000 waypoints took about 30 µs with 7 joints and 1 to 2 ms with 254, so allow for that between two cycles. To measure it, build bench/main.stet with `stet build` and run it.
+The driver's share of a cycle was measured at about 0.8 µs for 7 joints and 17 µs for 254, and about a quarter more on a path. `follow` checks and copies the whole path at once, which for 1,000 waypoints took about 30 µs with 7 joints and 1 to 2 ms with 254, so allow for that between two cycles. `set_limits` checks the rest of a path for one joint, which took up to 5 µs. To measure it, build bench/main.stet with `stet build` and run it.
 
 ## What's proved
 The driver and the joint are each proved alone, for any bytes and any times. What happens between them, on the cables, is only tested.
@@ -97,10 +99,11 @@ The driver and the joint are each proved alone, for any bytes and any times. Wha
 - A joint counts as aligned only if its clock, as last measured, was within the tolerance in the settings. That the measurement is right, and that a good clock comes to count as aligned, are only tested.
 - Each frame that a cycle sends is sound, and has each joint's own target and clock setting in that joint's slot. Its watchdog is three of the settings' periods. The instant of a plain move or a first leg is seven periods after the cycle that first releases it, and no instant ever changes.
 - A frame that comes back counts only if its checksum is right and its header is the one that was sent. It counts as turned back only if its returns match its hops. When both frames are turned back, the break that's reported matches their hop counts.
-- A cycle sends exactly one frame from each end, of a fixed size. `cycle`, `resume`, `move_to`, `follow`, `hold`, `state`, `has_arrived` and `last_leg_started` never allocate, unless your adapter does.
+- A cycle sends exactly one frame from each end, of a fixed size. `cycle`, `resume`, `move_to`, `follow`, `hold`, `set_limits`, `limits`, `state`, `has_arrived` and `last_leg_started` never allocate, unless your adapter does.
 
 **Paths and limits**
-- No frame stages or releases a target outside its joint's range, or stages a leg that needs more than a top speed. For a first leg, that's from where the driver takes the joint to stand, which is only tested to be where it does.
+- No frame stages or releases a target outside its joint's range, or a leg that needs more than a top speed, by the limits at that time. For a first leg, that's from where the driver takes the joint to stand, which is only tested to be where it does.
+- Each joint begins with the settings' limits, and only `set_limits` changes them. It's refused just for the causes in the table above, and names the first that applies. A refused change alters nothing, and one that's accepted alters nothing in the driver but that joint's limits.
 - `has_arrived` says just what the table above does.
 - A path is accepted just when the arm has arrived and every waypoint is well formed, in range and slow enough, unless the command numbers have run out. Its targets and times are kept as given. A refused move or path changes nothing. Which fault a refusal names is only tested.
 - The legs go out in order, each with its own number, targets and time. Each later leg is released at least seven periods ahead, for the instant that the one before ends. Once that's impossible, the arm holds as `late`.
@@ -115,7 +118,7 @@ The driver and the joint are each proved alone, for any bytes and any times. Wha
 - A leg runs from the joint's last target, or with none, from where it stood when the leg was staged. It's timed from its released instant, and staging or releasing the next one in time doesn't disturb it. `goal_at` has gone the same fraction of the way as of the time, to within half a count. Turning the joint's counter into the driver's time is only tested.
 - A frame with a bad checksum leaves it as it was.
 
-No frame or timestamp can make the driver or a joint panic. Asking for a joint or a link that doesn't exist is checked at run time, and panics.
+No frame or timestamp can make the driver or a joint panic. Asking about a joint or a link that doesn't exist is checked at run time, and panics. `set_limits` refuses such a joint instead.
 
 ## What's only tested
 These run on the simulated ring, with drift, jitter, garbled frames, snapping cables, restarts, stalls and jammed motors. Nothing has run on hardware.
@@ -127,6 +130,7 @@ These run on the simulated ring, with drift, jitter, garbled frames, snapping ca
 - That after restarts, swapped cables or a lost direction, the next movement starts everywhere on time, or nowhere.
 - That until it's stopped, every motor on a path is within 1.6 counts of where the true time puts it, and starts each leg within 100 ns. A late fault does to a leg what it does to a plain move.
 - That a path runs to its end through any one break, when the arm is then `ready`, what `last_leg_started` says, and that resuming moves nothing.
+- That a change of limits, accepted or refused, leaves the motors doing just what they would have done without it.
 - That the driver doesn't start with limits that don't fit, or an empty range.
 - That the arm goes on through any one break, and works again after a repair.
 - That a joint that has restarted doesn't repeat a command, and that no movement is released until its clock is aligned again.
