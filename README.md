@@ -89,33 +89,43 @@ For hardware, provide the `Bus` port yourself: a clock, and a call that sends a 
 The driver's share of a cycle was measured at about 0.8 µs for 7 joints and 17 µs for 254, and about a quarter more on a path. `follow` checks and copies the whole path at once, which for 1,000 waypoints took about 30 µs with 7 joints and 1 to 2 ms with 254, so allow for that between two cycles. `set_limits` checks the rest of a path for one joint, which took up to 5 µs. To measure it, build bench/main.stet with `stet build` and run it.
 
 ## What's proved
-The driver and the joint are each proved alone, for any bytes and any times. What happens between them, on the cables, is only tested.
+The driver and the joint are each proved alone, for any bytes and any times. What happens between them, on the cables, is only tested, and that includes the joints starting together. The proofs say what a frame may carry. That an accepted move or path goes out at all is only tested.
+
+A frame is *sound* if it's well formed and its checksum is right.
 
 **The driver**
 - A cycle sends a release only if every joint's latest report confirms that command number. A new command's number is higher than any that this driver has used or that the joints last reported.
 - Once the frames come back with a joint left between them, or a joint has missed two cycles in a row, the frames from both ends say "hold" in each later cycle, until a resume.
 - `hold` always starts a hold. Only `resume` ends one, and it does so just when every joint confirmed the hold in the last cycle and counts as aligned.
-- The arm also holds if a joint says that it has stopped by itself, doesn't follow its order or isn't aligned. Apart from a path that's late or strayed from, no cycle starts a hold for any other cause. After a plain move's release, it's `ready` again just when every joint has said that it started.
+- The arm also holds if a joint says that it has stopped by itself, doesn't follow its order or isn't aligned. Apart from a path that's late or strayed from, no cycle starts a hold for any other cause. Which joint and fault a hold names is only tested.
+- After a plain move's release, the arm is `ready` again just when every joint has said that it started, unless it holds.
 - A joint counts as aligned only if its clock, as last measured, was within the tolerance in the settings. That the measurement is right, and that a good clock comes to count as aligned, are only tested.
-- Each frame that a cycle sends is sound, and has each joint's own target and clock setting in that joint's slot. Its watchdog is three of the settings' periods. The instant of a plain move or a first leg is seven periods after the cycle that first releases it, and no instant ever changes.
-- A frame that comes back counts only if its checksum is right and its header is the one that was sent. It counts as turned back only if its returns match its hops. When both frames are turned back, the break that's reported matches their hop counts.
+- Each frame that a cycle sends is sound, and has each joint's own target and clock setting in that joint's slot. It sets each joint's watchdog, which stops the joint after three periods of silence.
+- The instant of a plain move or a first leg is seven periods after the cycle that first releases it, and no instant ever changes.
+- A frame that comes back counts only if its checksum is right and its header is the one that was sent. It counts as turned back by a break only if it passed as many joints coming back as going out. When both frames are turned back, the break that's reported matches how far they got.
 - A cycle sends exactly one frame from each end, of a fixed size. `cycle`, `resume`, `move_to`, `follow`, `hold`, `set_limits`, `limits`, `state`, `has_arrived` and `last_leg_started` never allocate, unless your adapter does.
 
 **Paths and limits**
-- No frame stages or releases a target outside its joint's range, or a leg that needs more than a top speed, by the limits at that time. For a first leg, that's from where the driver takes the joint to stand, which is only tested to be where it does.
+- No frame stages or releases a target outside its joint's range, or a leg that needs more than a top speed, by the limits at that time. That doesn't keep a joint within its limits: a movement that has started runs on beyond new ones, and a plain move has no top speed.
+- A first leg's speed is judged from the joint's last target, or after a hold from its last report. That the leg really begins there is only tested.
 - Each joint begins with the settings' limits, and only `set_limits` changes them. It's refused just for the causes in the table above, and names the first that applies. A refused change alters nothing, and one that's accepted alters nothing in the driver but that joint's limits.
-- `has_arrived` says just what the table above does.
-- A path is accepted just when the arm has arrived and every waypoint is well formed, in range and slow enough, unless the command numbers have run out. Its targets and times are kept as given. A refused move or path changes nothing. Which fault a refusal names is only tested.
+- `has_arrived` is true just when the arm is `ready`, and in the last cycle every joint answered from within the allowance of its target, if it has one. That a finished path leaves its last waypoint as the target is neither proved nor tested.
+- A path is accepted only if the arm has arrived and every waypoint is well formed, in range and slow enough. Its targets and times are kept as given.
+- The only other refusal of a path is `out_of_numbers`. That this means the command numbers have run out is only tested.
+- A refused move or path changes nothing. Which fault the refusal names is only tested.
 - The legs go out in order, each with its own number, targets and time. Each later leg is released at least seven periods ahead, for the instant that the one before ends. Once that's impossible, the arm holds as `late`.
 - On a path, the arm holds if a joint's report is more than the allowance from the path. Working out when the report was made, and where the path had the joint then, is only tested.
 - While the arm holds, it has no path and no target.
 
 **A joint**
 - It never applies a command number twice, whatever bytes reach it from either side, for as long as it stays switched on. It applies a command only after a release of that number.
-- It takes every sound frame that has a setpoint for it, and stops if that says "hold". It takes its target and clock setting from the slot that the frame's hop count gives it, and leaves a true report there. If that isn't the slot it had before, it stops until it's told to hold. The frame goes on sound, counted once, and with the others' setpoints and reports as they were.
-- It passes on every sound frame that's on its way back, or that has no slot for it, which stops it. The timestamp that it leaves on the way back is only tested.
+- It takes every sound frame that has a target for it, and stops if the frame says "hold". It reads its target and clock setting from the slot for its place in the ring, and leaves a true report there. If that isn't the slot it had before, it stops until it's told to hold.
+- The frame goes on sound, with this joint counted once, and with the other joints' targets, clock settings and reports as they were.
+- It also passes on a sound frame that's on its way back. The timestamp that it adds then is only tested.
+- A sound frame that has no slot for it stops it, and is passed on.
 - `poll` applies a released command just when its instant has come on the steered clock, unless the watchdog has run out, which stops the joint. It has nothing to do before `wake_time`. Calling it on time is the firmware's job.
-- A leg runs from the joint's last target, or with none, from where it stood when the leg was staged. It's timed from its released instant, and staging or releasing the next one in time doesn't disturb it. `goal_at` has gone the same fraction of the way as of the time, to within half a count. Turning the joint's counter into the driver's time is only tested.
+- A leg runs from the joint's last target, or with none, from where it stood when the leg was staged. It's timed from its released instant, and staging or releasing the next one in time doesn't disturb it. `goal_at` has gone the same fraction of the way as of the time, to within half a count.
+- The two rules above rest on converting between the joint's counter and the driver's time, which is only tested.
 - A frame with a bad checksum leaves it as it was.
 
 No frame or timestamp can make the driver or a joint panic. Asking about a joint or a link that doesn't exist is checked at run time, and panics. `set_limits` refuses such a joint instead.
