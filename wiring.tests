@@ -1,4 +1,4 @@
-import ./jointring { Bus, Driver, Settings }
+import ./jointring { Bus, Driver, Limits, Settings }
 import ./rig { Rig }
 import ./simulation { Ring }
 
@@ -63,6 +63,58 @@ test "nothing is believed from a ring that has gained or lost a joint" {
   rig.run()
   expect rig.driver.wiring is :wrong_count
   for joint in 0..3 { expect rig.driver.position(joint) is none }
+}
+
+fn Rig.expect_no_positions(self) {
+  for joint in 0..@driver.joint_count { expect @driver.position(joint) is none }
+}
+
+test "once the ring has gained a joint, cutting one off doesn't let the arm move" {
+  var ring = Ring.typical(4)
+  for link in [0, 1] { ring.break_link(link) }
+  limits: List<Limits> = [Limits { low: -1000, high: 1000 }, Limits {}, Limits {}]
+  var rig = Rig.new(ring, Settings { joints: 3, limits })
+  rig.run(20)
+  rig.driver.resume()
+  for link in [0, 1] { rig.ring.mend_link(link) }
+  rig.run(20)
+  for link in [2, 3] { rig.ring.break_link(link) }
+  rig.run(20)
+
+  expect rig.driver.wiring is :wrong_count
+  rig.expect_no_positions()
+  expect rig.driver.resume() fails _
+  expect rig.driver.move_to([500, 50_000, 700]) fails :holding
+  rig.run(100)
+  expect rig.positions() == [0, 0, 0, 0]
+
+  for link in [2, 3] { rig.ring.mend_link(link) }
+  rig.run(20)
+  expect rig.driver.resume() fails _
+
+  var fresh = Rig.new(rig.ring)
+  expect fresh.driver.joint_count == 4
+  fresh.run(20)
+  fresh.driver.resume()
+  _ = fresh.driver.move_to([1, 2, 3, 4])
+  fresh.run(12)
+  expect fresh.positions() == [1, 2, 3, 4]
+}
+
+test "once the ring has lost a joint, a break doesn't give one joint's position as another's" {
+  var first = Rig.ready(3)
+  _ = first.driver.move_to([100, 300, 400])
+  first.run(12)
+  first.ring.break_link(1)
+  var rig = Rig.new(first.ring, Settings { joints: 4 })
+  rig.ring.mend_link(1)
+  rig.run(20)
+  expect rig.driver.wiring is :wrong_count
+
+  rig.ring.break_link(0)
+  rig.run(20)
+  rig.expect_no_positions()
+  expect rig.driver.wiring is :wrong_count
 }
 
 // An adapter that's one frame behind at each end.
