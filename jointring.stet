@@ -104,6 +104,14 @@ pub unique type Driver {
   // Limits last until they're changed.
   claim every method except [set_limits] { @arm.limits == old @arm.limits }
 
+  // A driver that has seen the wrong number of joints holds for good, and knows no position.
+  claim every method {
+    if old @wiring is :wrong_count { @wiring is :wrong_count }
+  }
+  claim if @wiring is :wrong_count {
+    @arm.state is :holding(_) and every news in @news { news.report is none }
+  }
+
   // A joint counts as aligned, as it must for the arm to move, only if its clock was within the
   // tolerance when it was last measured.
   claim every joint in 0..@joint_count {

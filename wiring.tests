@@ -1,3 +1,4 @@
+import random
 import ./jointring { Bus, Driver, Limits, Settings }
 import ./rig { Rig }
 import ./simulation { Ring }
@@ -115,6 +116,59 @@ test "once the ring has lost a joint, a break doesn't give one joint's position 
   rig.run(20)
   rig.expect_no_positions()
   expect rig.driver.wiring is :wrong_count
+}
+
+// A driver for one joint too many or too few, which breaks keep it from seeing. If the ring has one
+// to spare, that one is dead, and the arm is ready.
+fn miscounted_rig(edit rng: random.Rng) -> Rig {
+  nodes = rng.between(2, 5)
+  hidden = rng.below(nodes)
+  has_gained = rng.below(2) == 0
+  var ring = Ring.typical(nodes, seed: rng.below(1_000_000))
+  ring.break_link(hidden)
+  if has_gained { ring.break_link(hidden + 1) }
+  var rig = Rig.new(ring, Settings { joints: if has_gained { nodes - 1 } else { nodes + 1 } })
+  rig.run(10)
+  if has_gained { rig.driver.resume() }
+  rig
+}
+
+// Does what an operator who wants the arm to move would.
+fn Rig.try_to_move(edit self) {
+  @driver.resume() catch _ {}
+  _ = @driver.move_to(List.filled(@driver.joint_count, i32(500))) catch _ {}
+}
+
+test "after a wrong count, whatever the cables do, no command is given and no position" (
+  seed: Int,
+) {
+  var rng = random.new(seed), rig = miscounted_rig(edit rng)
+  links = rig.ring.nodes.size + 1
+  for _ in 0..rng.below(12) {
+    rig.try_to_move()
+    rig.run()
+  }
+
+  for link in 0..links { rig.ring.mend_link(link) }
+  rig.run()
+  commands = rig.ring.nodes.map(node => node.controller.accepted.number)
+  for _ in 0..20 {
+    for _ in 0..rng.between(1, 15) {
+      rig.try_to_move()
+      expect rig.driver.wiring is :wrong_count and rig.driver.state() is :holding(_)
+      rig.expect_no_positions()
+      rig.run()
+      expect rig.ring.nodes.map(node => node.controller.accepted.number) == commands
+    }
+
+    for link in 0..links {
+      match rng.below(8) {
+        0..=2 => rig.ring.break_link(link)
+        3 => rig.ring.garble(link, frame.End.all[rng.below(2)], frames: rng.between(1, 4))
+        else => rig.ring.mend_link(link)
+      }
+    }
+  }
 }
 
 // An adapter that's one frame behind at each end.
