@@ -20,6 +20,7 @@
 10. Each leg is a command of its own, so rules 1 to 4 apply to it. It's released at least seven periods ahead, for the instant that the leg before it ends, or the arm holds. It never starts late.
 11. A joint that reports from further than the allowance off its path holds the arm. Any hold drops the rest of the path.
 12. A change of limits never sets a joint moving, and never alters another joint's limits. One that's refused leaves everything as it was.
+13. A driver that has seen the wrong number of joints never releases another movement, or gives another position. Breaking and mending one cable never brings that about.
 
 ## Other rules
 - A joint is unreachable at once if the frames from both ends came back without it, and otherwise when it has missed two cycles in a row.
@@ -40,5 +41,6 @@
 - A joint that's switched on, or has stopped by itself, takes no command until it has been told to hold.
 - A clock that hasn't been measured for nine periods isn't aligned, and nor is one whose timestamp is further than the tolerance outside its frame's trip. While one direction is lost, the known delays are used, as long as they add up to the other frame's trip. They only keep a clock aligned: one that isn't stays that way until the bad cable is mended or unplugged.
 - The delays on each side of a joint can be wrong for a cycle or two after it restarts.
-- If the ring gains or loses a joint, its frames count as lost, and it takes a new `Driver.start` to use it. A joint whose slot has moved stops by itself, and for rule 4 the change counts as a restart.
+- The first cycle that reads `wrong_count` makes every joint unreachable, so an arm that was running holds as `unreachable(0)`. A joint whose slot has moved stops by itself, and for rule 4 the change counts as a restart.
+- If one cable is mended and another that's nearer end a breaks, both between the two frames of one cycle, the frames meet too many joints. That can't be told from a ring that has gained one, so it reads `wrong_count` too.
 - Times are nanoseconds below 2^60, which is 36 years, so an adapter should count from its own start and not from 1970.

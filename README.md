@@ -62,7 +62,7 @@ fn main() {
 |-|-|
 | `Driver.start(settings)` | Counts and stops the joints. `Settings` has the period (1 ms), the clock tolerance (500 ns), the allowance (100 counts), each joint's first `Limits` and, to start on a broken ring, the number of joints. `Limits` has a range, ends included (any position), and a top speed for paths (1,000,000 counts a second). It fails if there aren't limits for each joint, or a range is empty. |
 | `cycle()` | Sends one frame from each end. Call it once in every period. |
-| `resume()` | Ends a hold, if every joint has confirmed the hold and has its clock aligned. |
+| `resume()` | Ends a hold, if every joint has confirmed the hold and has its clock aligned. It's refused as `ring_changed` once the wiring has read `wrong_count`. |
 | `move_to(targets)` | Stages a plain move, in which each joint goes as fast as it can, and returns its command number. It's refused out of range, during a path, and until the last move has started. |
 | `follow(waypoints)` | Takes a path of 1 to 1,000 waypoints, each with a target for every joint and a leg of 20 to 1,000,000 periods, and returns the first leg's command number. It's refused unless the arm has arrived. A waypoint that's malformed, out of range or too fast gets the whole path refused, as in `bad_waypoint(1, too_fast(2))` for waypoint 1 and joint 2. |
 | `set_limits(joint, limits)` | Gives one joint a new range and top speed, at once and in any state, whether or not it can be reached. Any move or path goes on. It's refused as `no_such_joint` or `empty_range`, or as `conflicts_with_command` if a move or a leg that not every joint has reported starting would break the new limits. One that has started runs to its end, even beyond them. To stop either, call `hold` first. |
@@ -73,6 +73,8 @@ fn main() {
 | `state()` | `holding(reason)`, `ready`, `staging(number)`, `released(number, start)` or, for the whole of a path, `following` |
 | `wiring` | `whole`, `broken(link)`, `severed(first, last)`, `wrong_count` or `unknown` |
 | `position(joint)`, `link_delay_ns(link)`, `clock_error_ns(joint)`, `is_aligned(joint)` | What was last measured |
+
+**Start a new driver after you add, remove or reorder joints.** Joints are known only by their place in the ring. Once the wiring has read `wrong_count`, it stays so for that driver, whatever the cables do: the arm holds, no joint has a position, and a resume is refused. But the count can't show joints that change places, or a gain that a cut hides at once. The driver doesn't notice those, and joints would get each other's targets and limits.
 
 For hardware, provide the `Bus` port yourself: a clock, and a call that sends a frame and polls for its return, with a timestamp for each. joint.stet is what a joint's firmware runs, and frame.stet has the format. The firmware has to drive its motor to `goal_at(now)`, between frames too, since `goal` is only where a leg ends.
 
@@ -97,6 +99,7 @@ A frame is *sound* if it's well formed and its checksum is right.
 - A cycle sends a release only if every joint's latest report confirms that command number. A new command's number is higher than any that this driver has used or that the joints last reported.
 - Once the frames come back with a joint left between them, or a joint has missed two cycles in a row, the frames from both ends say "hold" in each later cycle, until a resume.
 - `hold` always starts a hold. Only `resume` ends one, and it does so just when every joint confirmed the hold in the last cycle and counts as aligned.
+- Once the wiring has read `wrong_count`, it stays so, the arm holds, no joint has a position, and `resume` is refused as `ring_changed`. Frames that met the right number of joints, or were turned back at one and the same link, never make it read so. That a ring that has changed does is only tested.
 - The arm also holds if a joint says that it has stopped by itself, doesn't follow its order or isn't aligned. Apart from a path that's late or strayed from, no cycle starts a hold for any other cause. Which joint and fault a hold names is only tested.
 - After a plain move's release, the arm is `ready` again just when every joint has said that it started, unless it holds.
 - A joint counts as aligned only if its clock, as last measured, was within the tolerance in the settings. That the measurement is right, and that a good clock comes to count as aligned, are only tested.
@@ -144,4 +147,4 @@ These run on the simulated ring, with drift, jitter, garbled frames, snapping ca
 - That the driver doesn't start with limits that don't fit, or an empty range.
 - That the arm goes on through any one break, and works again after a repair.
 - That a joint that has restarted doesn't repeat a command, and that no movement is released until its clock is aligned again.
-- That no joint starts at the wrong time, or with another's target, when the ring gains a joint. The simulation can't close up a ring that has lost one.
+- That no joint starts at the wrong time, or with another's target, when the ring gains a joint and the count shows it. The simulation can't close up a ring that has lost one.

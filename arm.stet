@@ -54,6 +54,7 @@ pub type Refusal =
   | no_such_joint
   | empty_range
   | conflicts_with_command
+  | ring_changed
 
 pub Refusal is Shown {
   fn text(self) -> Text {
@@ -71,6 +72,7 @@ pub Refusal is Shown {
       :no_such_joint => "there's no such joint"
       :empty_range => "the range is empty"
       :conflicts_with_command => "a move or a leg that's still to be sent would break those limits"
+      :ring_changed => "the ring has changed, so only a new driver can use it"
     }
   }
 }
@@ -399,14 +401,14 @@ pub fn Arm.next_order(edit self, start: Soonest) -> Order {
   }
 }
 
-// Takes in the cycle that has just ended. If it's known that the ring `is_severed`, a joint that
-// didn't answer gets no second chance.
-pub fn Arm.update(edit self, news: [News], is_severed: Bool) {
+// Takes in the cycle that has just ended. If it's known that a joint that didn't answer
+// `is_cut_off`, it gets no second chance.
+pub fn Arm.update(edit self, news: [News], is_cut_off: Bool) {
   require news.size == @statuses.size
   claim @statuses.size == news.size
   claim if old @state is :holding(_) { @state == old @state }
   claim every joint in 0..news.size {
-    reflects(@statuses[joint], (old @statuses)[joint], news[joint], is_severed)
+    reflects(@statuses[joint], (old @statuses)[joint], news[joint], is_cut_off)
   }
 
   // The arm holds if any joint isn't in order, and for no other cause.
@@ -434,7 +436,7 @@ pub fn Arm.update(edit self, news: [News], is_severed: Bool) {
       (first_fault is none) == every done in 0..joint { is_in_order(@statuses[done], @state) }
     }
 
-    status = updated(@statuses[joint], news[joint], is_severed)
+    status = updated(@statuses[joint], news[joint], is_cut_off)
     @statuses[joint] = status
     if first_fault is none { first_fault = fault(@state, joint, status) }
   }
@@ -449,7 +451,7 @@ pub fn Arm.update(edit self, news: [News], is_severed: Bool) {
 }
 
 // Only a joint's own report changes what it confirms, and silence soon makes it unreachable.
-pub spec fn reflects(status: Status, earlier: Status, news: News, is_severed: Bool) -> Bool {
+pub spec fn reflects(status: Status, earlier: Status, news: News, is_cut_off: Bool) -> Bool {
   if status.is_aligned != news.is_aligned { return false }
   if news.report is some(report) {
     status.contact is :answered
@@ -460,7 +462,7 @@ pub spec fn reflects(status: Status, earlier: Status, news: News, is_severed: Bo
     status.contact is not :answered
       and status.phase == earlier.phase
       and status.command == earlier.command
-      and (status.contact is :unreachable) == (is_severed or earlier.contact is not :answered)
+      and (status.contact is :unreachable) == (is_cut_off or earlier.contact is not :answered)
   }
 }
 
@@ -480,14 +482,14 @@ spec fn is_in_order(status: Status, state: State) -> Bool {
   }
 }
 
-fn updated(status: Status, news: News, is_severed: Bool) -> Status {
+fn updated(status: Status, news: News, is_cut_off: Bool) -> Status {
   is_aligned = news.is_aligned
   if news.report is some(report) {
     Report { phase, command, position, .. } = report
     return Status { contact: :answered, phase, command, position, is_aligned }
   }
 
-  has_second_chance = status.contact is :answered and not is_severed
+  has_second_chance = status.contact is :answered and not is_cut_off
   Status { ..status, contact: if has_second_chance { :missed } else { :unreachable }, is_aligned }
 }
 

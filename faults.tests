@@ -2,7 +2,7 @@
 
 import random
 import ./frame { End }
-import ./jointring { Bus, Limits, Trip, Waypoint }
+import ./jointring { Bus, Limits, Settings, Trip, Waypoint }
 import ./rig { Rig }
 
 const joints = 4
@@ -326,6 +326,20 @@ Liar is Bus {
   }
 }
 
+// A forged count of hops can't be told from a ring that has changed, and takes a new driver.
+fn Rig.expect_to_recover_from(edit self, liars: [Liar]) {
+  if @driver.wiring is :wrong_count {
+    size = frame.size_for(joints)
+    expect liars.any(liar => liar.edits.any(((at, _)) => at % size is 2 | 3))
+    expect @driver.resume() fails :ring_changed
+    self = Rig.new(@ring, Settings { joints })
+    @run(20)
+  }
+
+  @driver.resume()
+  expect @driver.state() is :ready
+}
+
 test "no frame or timestamp crashes the driver" (liars: List<Liar>, is_broken: Bool) {
   var rig = Rig.ready(joints)
   if is_broken { rig.ring.break_link(2) }
@@ -335,8 +349,7 @@ test "no frame or timestamp crashes the driver" (liars: List<Liar>, is_broken: B
   }
 
   rig.run(20)
-  rig.driver.resume()
-  expect rig.driver.state() is :ready
+  rig.expect_to_recover_from(liars)
 }
 
 test "no frame or timestamp crashes the driver on a path" (liars: List<Liar>, cycles: u8) {
@@ -349,8 +362,7 @@ test "no frame or timestamp crashes the driver on a path" (liars: List<Liar>, cy
   }
 
   rig.run(150)
-  rig.driver.resume()
-  expect rig.driver.state() is :ready
+  rig.expect_to_recover_from(liars)
 }
 
 test "the driver sends one frame from each end in a cycle" {

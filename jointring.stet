@@ -87,7 +87,7 @@ pub StartError is Shown {
 
 pub unique type Driver {
   pub readonly joint_count: JointCount,
-  pub readonly wiring: Wiring,  // As of the last cycle.
+  pub readonly wiring: Wiring,  // As of the last cycle, except that `wrong_count` is for good.
   settings: Settings,
   from_a: Lane,
   from_b: Lane,
@@ -95,6 +95,7 @@ pub unique type Driver {
   arm: Arm,
   timing: Timing,
 }
+  claim @joint_count > 0
   claim @from_a.origin is :a and @from_b.origin is :b
   claim @from_a.joints == @joint_count and @from_b.joints == @joint_count
   claim @news.size == @joint_count and @timing.joints == @joint_count
@@ -109,7 +110,9 @@ pub unique type Driver {
     if old @wiring is :wrong_count { @wiring is :wrong_count }
   }
   claim if @wiring is :wrong_count {
-    @arm.state is :holding(_) and every news in @news { news.report is none }
+    @arm.state is :holding(_)
+      and every news in @news { news.report is none }
+      and every status in @arm.statuses { status.contact is :unreachable }
   }
 
   // A joint counts as aligned, as it must for the arm to move, only if its clock was within the
@@ -238,7 +241,8 @@ pub fn Driver.cycle(edit self) uses Bus {
     or old @arm.state is :staging(_) and @arm.path.released == old @arm.path.released + 1
 
   claim old @arm.aim is :path or @arm.targets == old @arm.targets
-  claim @wiring == wiring.locate(@joint_count, @from_a.route, @from_b.route)
+  claim old @wiring is :wrong_count
+    or @wiring == wiring.locate(@joint_count, @from_a.route, @from_b.route)
   claim if old @arm.state is :holding(_) or @wiring is :severed(_, _) { @arm.state is :holding(_) }
 
   // Only what the frames bring back, or a late path, can make a cycle start a hold, and only the
@@ -252,7 +256,7 @@ pub fn Driver.cycle(edit self) uses Bus {
         @arm.statuses[joint],
         (old @arm.statuses)[joint],
         @news[joint],
-        @wiring is :severed(_, _),
+        @wiring is :severed(_, _) | :wrong_count,
       )
   }
 
@@ -280,7 +284,11 @@ pub fn Driver.cycle(edit self) uses Bus {
   @from_a.send(order, time, watchdog)
   @from_b.send(order, time, watchdog)
 
-  @wiring = wiring.locate(@joint_count, @from_a.route, @from_b.route)
+  // A break can hide a wrong count, so no later frame shows that the ring is right again.
+  if @wiring is not :wrong_count {
+    @wiring = wiring.locate(@joint_count, @from_a.route, @from_b.route)
+  }
+
   @timing.measure(@wiring, @from_a, @from_b)
   for joint in 0..@joint_count {
     invariant every done in 0..joint {
@@ -295,11 +303,13 @@ pub fn Driver.cycle(edit self) uses Bus {
     }
   }
 
-  @arm.update(@news, is_severed: @wiring is :severed(_, _))
+  @arm.update(@news, is_cut_off: @wiring is :severed(_, _) | :wrong_count)
   @arm.keep_to_path(@news)
   prove if @wiring is :severed(first, _) {
     @news[first].report is none and @arm.statuses[first].contact is :unreachable
   }
+
+  prove if @wiring is :wrong_count { @arm.statuses[0].contact is :unreachable }
 }
 
 spec fn Driver.setpoint(self, joint: Size) -> Setpoint? {
@@ -347,8 +357,10 @@ pub fn Driver.state(self) -> State {
 pub fn Driver.has_arrived(self) -> Bool { @arm.has_arrived() }
 
 // Ends a hold. It's refused unless every joint confirmed the hold in the last cycle, with its clock
-// aligned. No movement that the hold stopped goes on.
+// aligned, and always once the wiring has read `wrong_count`. No movement that the hold stopped
+// goes on.
 pub fn Driver.resume(edit self) fails Refusal {
+  claim (fails :ring_changed) == (@wiring is :wrong_count)
   claim if old @state() is :holding(_) {
     succeeds == every status in @arm.statuses {
       status.contact is :answered and status.phase is :holding and status.is_aligned
@@ -358,6 +370,7 @@ pub fn Driver.resume(edit self) fails Refusal {
   claim @state()
     == if succeeds and old @state() is :holding(_) { State.ready } else { old @state() }
 
+  if @wiring is :wrong_count { fail :ring_changed }
   @arm.resume()
 }
 

@@ -10,7 +10,7 @@ pub type Route = through(u8) | turned(u8) | lost
 // - `broken` has the link that's broken. Every joint can still be reached.
 // - `severed` has the two outermost broken links. The joints between them can't be reached.
 // - `wrong_count` means that the frames met more joints than the driver has, or a whole ring of
-//   fewer. Slots go by position, so nothing in such frames can be trusted.
+//   fewer. Slots go by position, so nothing in such frames can be trusted, or in any later ones.
 // - `unknown` means that a frame was lost, or that a cable changed between the two frames.
 pub type Wiring =
   | whole
@@ -30,6 +30,13 @@ pub fn locate(joints: JointCount, from_a: Route, from_b: Route) -> Wiring {
     result is not :broken(_) and result is not :severed(_, _)
   }
 
+  // No one cable makes the count wrong, whether it's broken for one frame, for both or for neither.
+  claim every link in 0..=joints {
+    if is_possible(from_a, joints, link) and is_possible(from_b, joints, joints - link) {
+      result is not :wrong_count
+    }
+  }
+
   if not fits(joints, from_a) or not fits(joints, from_b) { return :wrong_count }
   match (from_a, from_b) {
     (:through(_), :through(_)) => :whole
@@ -45,6 +52,15 @@ pub fn locate(joints: JointCount, from_a: Route, from_b: Route) -> Wiring {
       }
     }
     else => :unknown
+  }
+}
+
+// Whether a frame can go that way if the only cable that ever breaks is after that many joints.
+spec fn is_possible(route: Route, joints: Int, before_break: Int) -> Bool {
+  match route {
+    :through(count) => count == joints
+    :turned(count) => count == before_break
+    :lost => true
   }
 }
 

@@ -84,14 +84,14 @@ test "once the ring has gained a joint, cutting one off doesn't let the arm move
 
   expect rig.driver.wiring is :wrong_count
   rig.expect_no_positions()
-  expect rig.driver.resume() fails _
+  expect rig.driver.resume() fails :ring_changed
   expect rig.driver.move_to([500, 50_000, 700]) fails :holding
   rig.run(100)
   expect rig.positions() == [0, 0, 0, 0]
 
   for link in [2, 3] { rig.ring.mend_link(link) }
   rig.run(20)
-  expect rig.driver.resume() fails _
+  expect rig.driver.resume() fails :ring_changed
 
   var fresh = Rig.new(rig.ring)
   expect fresh.driver.joint_count == 4
@@ -168,6 +168,35 @@ test "after a wrong count, whatever the cables do, no command is given and no po
         else => rig.ring.mend_link(link)
       }
     }
+  }
+}
+
+expect "{jointring.Refusal.ring_changed}" == "the ring has changed, so only a new driver can use it"
+
+test "breaking and mending one cable never passes for a ring that has changed" (seed: Int) {
+  var rng = random.new(seed)
+  var rig = Rig.new(Ring.typical(3, seed))
+  var loose = Loose { ring: rig.ring, link: rng.below(4), rng }
+  for _ in 0..200 {
+    loose.ring.wait_for_tick(rig.period)
+    with Bus = edit loose { rig.driver.cycle() }
+    expect rig.driver.wiring is :whole | :unknown or rig.driver.wiring == :broken(loose.link)
+  }
+}
+
+// A ring in which one cable may be mended before each frame, and may snap before it or under it.
+type Loose { ring: Ring, link: Size, rng: random.Rng }
+
+Loose is Bus {
+  fn now(self) -> frame.Time { @ring.time }
+
+  fn exchange(edit self, end: frame.End, edit bytes: [u8]) -> Bus.exchange {
+    if @rng.below(2) == 0 { @ring.mend_link(@link) }
+    if @rng.below(2) == 0 {
+      @ring.break_link(@link, after: @rng.below(2) * @rng.below(3000))
+    }
+
+    with Bus = edit @ring { Bus.exchange(end, edit bytes) }
   }
 }
 
