@@ -378,3 +378,39 @@ test "a hold makes way for limits that the path would break" {
   rig.driver.resume()
   expect rig.driver.follow(three_legs) fails :bad_waypoint(0, :too_fast(1))
 }
+
+test "a change can't rule out the last leg while it runs, by its target or by its speed" {
+  var rig = rig_on([Waypoint { targets: [100_000, 0, 0], periods: 10_000 }])
+  rig.run_to(50.0)
+  expect rig.driver.set_limits(0, Limits { low: -1000, high: 1000 }) fails :conflicts_with_command
+  expect rig.driver.limits(0) == Limits {}
+
+  enough = Limits { low: 0, high: 100_000, top_speed: 10_000 }
+  expect rig.driver.set_limits(0, Limits {
+    ..enough,
+    top_speed: 9999,
+  }) fails :conflicts_with_command
+
+  rig.driver.set_limits(0, enough)
+  rig.run_through(10_001)
+  expect rig.driver.has_arrived() and rig.positions() == [100_000, 0, 0]
+}
+
+test "a change can't rule out a leg until every joint has started the next" {
+  var rig = rig_on([
+    Waypoint { targets: [2000, 0, 0], periods: 20 },
+    Waypoint { targets: [0, 0, 0], periods: 20 },
+  ])
+
+  narrow = Limits { low: -1000, high: 1000 }
+  for time in [10.0, 19.0] {
+    rig.run_to(time)
+    expect rig.driver.set_limits(0, narrow) fails :conflicts_with_command
+  }
+
+  rig.run_to(25.0)
+  rig.expect_near([1500, 0, 0])
+  rig.driver.set_limits(0, narrow)
+  rig.run_through(41)
+  expect rig.driver.has_arrived() and rig.positions() == [0, 0, 0]
+}

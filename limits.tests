@@ -222,3 +222,42 @@ test "a plain move goes on through a change, and can't be ruled out until it has
   rig.run_through(6)
   expect rig.driver.has_arrived() and rig.positions() == [0, 5000, 0]
 }
+
+test "a change can't rule out a plain move until every joint has started the next" {
+  var rig = Rig.ready(3)
+  _ = rig.driver.move_to([100_000, 0, 0])
+  rig.run_to(2.0)
+  rig.expect_near([2000, 0, 0])
+  expect rig.driver.state() is :ready
+  narrow = Limits { low: -5000, high: 5000 }
+  expect rig.driver.set_limits(0, narrow) fails :conflicts_with_command
+
+  _ = rig.driver.move_to([0, 0, 0])
+  for _ in 0..9 {
+    expect rig.driver.set_limits(0, narrow) fails :conflicts_with_command
+    rig.run()
+  }
+
+  expect rig.driver.state() is :ready
+  rig.driver.set_limits(0, narrow)
+  rig.run(12)
+  expect rig.positions() == [0, 0, 0]
+}
+
+test "a jammed joint's plain move can't be ruled out until a hold, but an arrived joint's can" {
+  var rig = Rig.ready(3)
+  rig.ring.jam_motor(0)
+  _ = rig.driver.move_to([3000, 3000, 0])
+  rig.run(30)
+  narrow = Limits { low: -1000, high: 1000 }
+  expect rig.driver.set_limits(0, narrow) fails :conflicts_with_command
+  rig.driver.set_limits(1, narrow)
+
+  rig.driver.hold()
+  rig.driver.set_limits(0, narrow)
+  rig.run(2)
+  rig.ring.free_motor(0)
+  rig.driver.resume()
+  rig.run(30)
+  expect rig.positions() == [0, 3000, 0]
+}
