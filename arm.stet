@@ -150,10 +150,11 @@ pub type Arm {
     every joint, target in @targets { @limits[joint].low <= target <= @limits[joint].high }
   }
 
+  // Nor is the leg that's running, which is the one before any that's going out.
   claim if @aim is :path {
     @path.keeps_to(
       @limits,
-      if @state is :released(_, _) { @path.released - 1 } else { @path.released },
+      max(0, if @state is :released(_, _) { @path.released - 2 } else { @path.released - 1 }),
     )
   }
 

@@ -243,6 +243,14 @@ fn target_in(bytes: [u8], joint: Size) -> Int {
   frame.read_setpoint(bytes, joint)?.target else panic("each joint has a slot")
 }
 
+fn random_limits(around: i32, edit rng: random.Rng) -> Limits {
+  Limits {
+    low: around - i32(rng.below(50_000)),
+    high: around + i32(rng.below(50_000)),
+    top_speed: u64(rng.below(1_500_000)),
+  }
+}
+
 // Changes limits at random on one arm, and never on its twin, which gets the same faults and work.
 // Returns how many changes were made during a path, and how many were refused.
 fn change_limits_with_faults(seed: Int, cycles: Size) -> (Int, Int) {
@@ -270,13 +278,7 @@ fn change_limits_with_faults(seed: Int, cycles: Size) -> (Int, Int) {
     }
 
     joint = rng.below(joints)
-    position = rig.positions()[joint]
-    wanted = Limits {
-      low: position - i32(rng.below(50_000)),
-      high: position + i32(rng.below(50_000)),
-      top_speed: u64(rng.below(1_500_000)),
-    }
-
+    wanted = random_limits(rig.positions()[joint], edit rng)
     {
       rig.driver.set_limits(joint, wanted)
       limits[joint] = wanted
@@ -310,6 +312,79 @@ test "no frame breaks the limits of its time, and no change alters the work, wha
 test "a long run with faults both makes and refuses changes of limits" {
   (made, refused) = change_limits_with_faults(1, 10_000)
   expect made > 1000 and refused > 1000
+}
+
+fn distance_outside(limits: Limits, position: Int) -> Int {
+  max(0, max(limits.low - position, position - limits.high))
+}
+
+// Gives the arm a path or a plain move, which may replace another, and may find a motor jammed.
+fn Rig.give_work(edit self, edit rng: random.Rng) {
+  waypoints = random_path(@positions(), edit rng)
+  for joint in 0..joints { @ring.free_motor(joint) }
+  if @driver.has_arrived() and rng.below(2) == 0 {
+    _ = @driver.follow(waypoints)
+  } else {
+    if rng.below(3) == 0 { @ring.jam_motor(rng.below(joints)) }
+    _ = @driver.move_to(waypoints[0].targets)
+  }
+}
+
+// Judges changes of limits only by where the motors then go. Returns how many were accepted while
+// the arm had work to do.
+fn keep_room_with_faults(seed: Int, cycles: Size) -> Int {
+  var rig = Rig.ready(joints, seed), rng = random.new(seed), made = 0
+  allowance = Int(Settings {}.allowance)
+
+  // The nearest that each joint has been to its range, since it got it or the arm last held.
+  var nearest = [0; joints]
+  for _ in 0..cycles {
+    if rng.below(6) == 0 { rig.disturb(edit rng) }
+    if rng.below(20) == 0 { rig.ring.free_motor(rng.below(joints)) }
+    rig.driver.resume() catch _ {}
+    if rig.driver.state() is :ready and rng.below(15) == 0 {
+      for joint in 0..joints { rig.driver.set_limits(joint, Limits {}) }
+      nearest.fill(0)
+      rig.give_work(edit rng)
+    }
+
+    rig.ring.wait(0)
+    (began, before, state) = (rig.ring.time, rig.positions(), rig.driver.state())
+    changed = rng.below(joints)
+    wanted = random_limits(before[changed] + i32(rng.between(-20_000, 20_000)), edit rng)
+    {
+      rig.driver.set_limits(changed, wanted)
+      nearest[changed] = distance_outside(wanted, before[changed])
+      if state is not :holding(_) and not rig.driver.has_arrived() { made += 1 }
+    } catch :conflicts_with_command {
+      expect state is not :holding(_)
+    }
+
+    rig.run()
+    rig.ring.wait(0)
+    for joint, position in rig.positions() {
+      limits = rig.driver.limits(joint)
+      distance = distance_outside(limits, position)
+      nearest[joint] = if state is :holding(_) { distance } else { min(nearest[joint], distance) }
+      expect distance <= nearest[joint] + allowance
+      if state is :following {
+        reach = Int(limits.top_speed) * (rig.ring.time - began) / 1_000_000_000
+        expect (Int(position) - before[joint]).abs() <= reach + allowance
+      }
+    }
+  }
+
+  made
+}
+
+test "no joint is driven away from its range, or led above its top speed, whatever fails" (
+  seed: Int,
+) {
+  _ = keep_room_with_faults(seed, 300)
+}
+
+test "a long run with faults keeps the room, and still takes changes during the work" {
+  expect keep_room_with_faults(1, 10_000) > 1000
 }
 
 // An adapter that passes on the frames, but rewrites some bytes and gives them a good checksum.
