@@ -1,8 +1,7 @@
 # Notes
 
 ## Open questions
-- **What should new limits do to a command that they rule out, and that's still to be sent?** The ticket has a change take effect at once and the work go on, but then that command would break rule 9. Here the rule wins, and just that change is refused, as `conflicts_with_command`. The work goes on under the old limits. To have the new ones at once, hold the arm first, or else ask again once the command has started. The other way to keep rule 9 would be to accept the change and hold the arm.
-- **Should new limits stop a movement that has already started?** Here they don't, as the ticket says, and nothing more is sent for it. So a plain move or a leg that every joint has started runs to its end, even if that's outside the new range, or it's above the new top speed. An operator who needs the room at once has to hold the arm.
+None.
 
 ## Rules that must always hold
 1. The arm is never told to move until every joint has confirmed the same command number.
@@ -21,6 +20,7 @@
 11. A joint that reports from further than the allowance off its path holds the arm. Any hold drops the rest of the path.
 12. A change of limits never sets a joint moving, and never alters another joint's limits. One that's refused leaves everything as it was.
 13. A driver that has seen the wrong number of joints never releases another movement, or gives another position. Breaking and mending one cable never brings that about.
+14. Unless the arm is holding, new limits are accepted only if the rest of that joint's work keeps to them, to within the allowance. A plain move is judged by its target, and a leg by its target and speed.
 
 ## Other rules
 - A joint is unreachable at once if the frames from both ends came back without it, and otherwise when it has missed two cycles in a row.
@@ -34,7 +34,8 @@
 - A first leg runs from the last target, even if the joint is still closing in on it. After a hold it runs from where the joint is when it's staged, and its speed is judged from the last report.
 - A joint that stands outside its range stays there, and may be moved or led back into it.
 - A joint's limits can be changed in any state, whether or not it can be reached. The change uses no command number, and leaves the state and the timing of any work alone. It outlasts holds, resumes and a restart of the joint, but a new driver goes by its own settings.
-- A change of limits is refused if there's no such joint, or else if the range is empty, or else if it rules out a command that's still to be sent. A move or a leg is still to be sent until every joint has reported starting it, or a hold drops it.
+- A change of limits is refused if there's no such joint, or else if the range is empty, or else if it rules out a command that's still to be sent, or has started and isn't over. A refusal doesn't hold the arm. A move or a leg is still to be sent until every joint has reported starting it, or a hold drops it.
+- A joint's arrival goes by its last report alone. So a plain move counts again for a joint that has left its target, until every joint has reported starting the next command.
 - Straying is judged from a path's acceptance until the arm is `ready`, by each joint's newest report in a cycle. Before the first leg, the path has the joint where that leg begins. Any other fault in the same cycle is named first, and then the lowest joint that strayed.
 - The joints needn't report a leg's start, or the path's end, in the same cycle. A leg that a hold stops before every joint has reported it doesn't count as started, even if they have all moved along it.
 - A new driver goes on from the highest command number that the joints remember.

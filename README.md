@@ -65,7 +65,7 @@ fn main() {
 | `resume()` | Ends a hold, if every joint has confirmed the hold and has its clock aligned. It's refused as `ring_changed` once the wiring has read `wrong_count`. |
 | `move_to(targets)` | Stages a plain move, in which each joint goes as fast as it can, and returns its command number. It's refused out of range, during a path, and until the last move has started. |
 | `follow(waypoints)` | Takes a path of 1 to 1,000 waypoints, each with a target for every joint and a leg of 20 to 1,000,000 periods, and returns the first leg's command number. It's refused unless the arm has arrived. A waypoint that's malformed, out of range or too fast gets the whole path refused, as in `bad_waypoint(1, too_fast(2))` for waypoint 1 and joint 2. |
-| `set_limits(joint, limits)` | Gives one joint a new range and top speed, at once and in any state, whether or not it can be reached. Any move or path goes on. It's refused as `no_such_joint` or `empty_range`, or as `conflicts_with_command` if a move or a leg that not every joint has reported starting would break the new limits. One that has started runs to its end, even beyond them. To stop either, call `hold` first. |
+| `set_limits(joint, limits)` | Gives one joint a new range and top speed, at once and in any state, whether or not it can be reached. Any move or path goes on. It's refused as `no_such_joint` or `empty_range`, or as `conflicts_with_command` if a move or a leg that's still to be sent, or has started and isn't over, would break the new limits. A plain move is judged by its target, and a leg by its target and speed. A holding arm has neither, so to have the new limits at once, call `hold` first. |
 | `limits(joint)` | That joint's present limits. |
 | `has_arrived()` | Whether the arm is `ready`, and in the last cycle every joint answered from within the allowance of its last target. A hold leaves no target. |
 | `last_leg_started()` | The last leg that every joint reported starting, counting from 0, until the next move or path is accepted. |
@@ -73,6 +73,8 @@ fn main() {
 | `state()` | `holding(reason)`, `ready`, `staging(number)`, `released(number, start)` or, for the whole of a path, `following` |
 | `wiring` | `whole`, `broken(link)`, `severed(first, last)`, `wrong_count` or `unknown` |
 | `position(joint)`, `link_delay_ns(link)`, `clock_error_ns(joint)`, `is_aligned(joint)` | What was last measured |
+
+A move or a leg is *over* once every joint has reported starting the next, or the arm holds. A path's last leg is over when the arm is `ready`. A plain move that has started is also over for a joint whose last report is within the allowance of its target, so a joint that has arrived may be given a range that excludes it.
 
 **Start a new driver after you add, remove or reorder joints.** Joints are known only by their place in the ring. Once the wiring has read `wrong_count`, it stays so for that driver, whatever the cables do: the arm holds, no joint has a position, and a resume is refused. But the count can't show joints that change places, or a gain that a cut hides at once. The driver doesn't notice those, and joints would get each other's targets and limits.
 
@@ -109,7 +111,7 @@ A frame is *sound* if it's well formed and its checksum is right.
 - A cycle sends exactly one frame from each end, of a fixed size. `cycle`, `resume`, `move_to`, `follow`, `hold`, `set_limits`, `limits`, `state`, `has_arrived` and `last_leg_started` never allocate, unless your adapter does.
 
 **Paths and limits**
-- No frame stages or releases a target outside its joint's range, or a leg that needs more than a top speed, by the limits at that time. That doesn't keep a joint within its limits: a movement that has started runs on beyond new ones, and a plain move has no top speed.
+- No frame stages or releases a target outside its joint's range, or a leg that needs more than a top speed, by the limits at that time. The leg that's running keeps to them too. A plain move has no top speed, and a joint that's outside its range may be on its way in.
 - A first leg's speed is judged from the joint's last target, or after a hold from its last report. That the leg really begins there is only tested.
 - Each joint begins with the settings' limits, and only `set_limits` changes them. It's refused just for the causes in the table above, and names the first that applies. A refused change alters nothing, and one that's accepted alters nothing in the driver but that joint's limits.
 - `has_arrived` is true just when the arm is `ready`, and in the last cycle every joint answered from within the allowance of its target, if it has one. That a finished path leaves its last waypoint as the target is neither proved nor tested.
@@ -143,6 +145,7 @@ These run on the simulated ring, with drift, jitter, garbled frames, snapping ca
 - That after restarts, swapped cables or a lost direction, the next movement starts everywhere on time, or nowhere.
 - That until it's stopped, every motor on a path is within 1.6 counts of where the true time puts it, and starts each leg within 100 ns. A late fault does to a leg what it does to a plain move.
 - That a path runs to its end through any one break, when the arm is then `ready`, what `last_leg_started` says, and that resuming moves nothing.
+- That unless the arm holds, no motor gets further from its range, or is led above its top speed, by more than the allowance.
 - That a change of limits, accepted or refused, leaves the motors doing just what they would have done without it.
 - That the driver doesn't start with limits that don't fit, or an empty range.
 - That the arm goes on through any one break, and works again after a repair.

@@ -71,7 +71,7 @@ pub Refusal is Shown {
       :bad_waypoint(index, flaw) => "at waypoint {index}, {flaw}"
       :no_such_joint => "there's no such joint"
       :empty_range => "the range is empty"
-      :conflicts_with_command => "a move or a leg that's still to be sent would break those limits"
+      :conflicts_with_command => "a move or a leg that's still to be sent, or has started and isn't over, would break those limits"
       :ring_changed => "the ring has changed, so only a new driver can use it"
     }
   }
@@ -125,7 +125,15 @@ pub type Arm {
   pub readonly period: Period,
   pub readonly path: Path,
   last_number: u64 = 0,
-} where targets.size == statuses.size and limits.size == statuses.size
+
+  // Whether the last command that every joint reported starting was a plain move, with no hold
+  // since, and if so its targets. The joints go on to those while the next command goes out.
+  is_on_move: Bool = false,
+  move_targets: List<Position>,
+}
+  where targets.size == statuses.size
+    and limits.size == statuses.size
+    and move_targets.size == statuses.size
   // A movement is released only while every joint confirms its number.
   claim if @state is :released(number, _) {
     every status in @statuses { status.confirms(number) }
@@ -143,6 +151,10 @@ pub type Arm {
     :staging(_) | :released(_, _) => @aim is not :nothing
     :following => @aim is :path
   }
+
+  // Only a hold, or the joints' reports, can end a plain move that has started.
+  claim if @aim is :nothing { not @is_on_move }
+  claim every method except [update] { @state is :holding(_) or @has_same_move(old self) }
 
   // No command that's still to be sent is out of range, and no such leg is too fast.
   claim @path.joints == @statuses.size
@@ -186,6 +198,7 @@ pub fn Arm.new(take limits: List<Limits>, allowance: u32, period: Period) -> Arm
   Arm {
     statuses: List.filled(joints, Status {}),
     targets: List.filled(joints, i32(0)),
+    move_targets: List.filled(joints, i32(0)),
     limits,
     allowance,
     period,
@@ -202,6 +215,11 @@ pub fn Arm.hold(edit self) {
 fn Arm.stop(edit self, reason: Reason) {
   @state = :holding(reason)
   @aim = :nothing
+  @is_on_move = false
+}
+
+spec fn Arm.has_same_move(self, earlier: Arm) -> Bool {
+  @is_on_move == earlier.is_on_move and @move_targets == earlier.move_targets
 }
 
 pub fn Arm.has_arrived(self) -> Bool {
@@ -299,16 +317,24 @@ pub spec fn Arm.differs_only_in_limits(self, earlier: Arm) -> Bool {
   identical(self, Arm { ..earlier, limits: @limits })
 }
 
-// Whether the command that's going out, or a leg that's yet to be released, is beyond these limits.
+// Whether a move or a leg that's still to be sent, or has started and isn't over for this joint, is
+// beyond these limits.
 pub spec fn Arm.would_break(self, joint: Int, limits: Limits) -> Bool {
   if not (0 <= joint < @targets.size) { return false }
+  if @is_on_move
+      and (Int(@statuses[joint].position) - @move_targets[joint]).abs() > @allowance
+      and not (limits.low <= @move_targets[joint] <= limits.high) {
+    return true
+  }
+
   if @aim is not :path {
     return @state is :staging(_) | :released(_, _)
       and not (limits.low <= @targets[joint] <= limits.high)
   }
 
   not every leg in 0..@path.size {
-    if leg >= @path.released or leg == @path.released - 1 and @state is :released(_, _) {
+    has_next_started = leg + 1 < @path.released - (if @state is :released(_, _) { 1 } else { 0 })
+    if not has_next_started {
       limits.is_safe(
         @path.points[leg][joint],
         @path.points[leg + 1][joint],
@@ -318,22 +344,27 @@ pub spec fn Arm.would_break(self, joint: Int, limits: Limits) -> Bool {
   }
 }
 
-// Whether all that's still to be sent to a joint keeps to these limits.
+// Whether the rest of a joint's work keeps to these limits.
 fn Arm.can_go_on_within(self, joint: Size, limits: Limits) -> Bool {
   require joint < @targets.size
+
+  target = @move_targets[joint]
+  is_on_its_way = @is_on_move and not @is_near(@statuses[joint].position, target)
+  if is_on_its_way and not limits.has(target) { return false }
 
   match @aim {
     :nothing => true
     :targets => @state is :ready or limits.has(@targets[joint])
-    :path => @path.fits(joint, limits, first_leg: @first_leg_to_send())
+    :path => @path.fits(joint, limits, first_leg: @first_leg_not_over())
   }
 }
 
-// A release is sent again in each cycle, until every joint has reported the start.
-fn Arm.first_leg_to_send(self) -> Size {
+// A leg stays `released` until every joint has reported its start, which ends the one before.
+fn Arm.first_leg_not_over(self) -> Size {
   require @aim is :path
 
-  if @state is :released(_, _) { @path.released - 1 } else { @path.released }
+  started = if @state is :released(_, _) { @path.released - 1 } else { @path.released }
+  max(started - 1, 0)
 }
 
 // The joints may remember numbers from an earlier driver.
@@ -422,9 +453,11 @@ pub fn Arm.update(edit self, news: [News], is_cut_off: Bool) {
   claim if @state is not :holding(_) {
     if old @state is :released(number, _)
         and every status in @statuses { status.command == number and status.phase is :started } {
-      @state == if @aim is :path { State.following } else { State.ready }
+      @state == (if @aim is :path { State.following } else { State.ready })
+        and @is_on_move == (@aim is :targets)
+        and if @is_on_move { @move_targets == @targets }
     } else {
-      @state == old @state
+      @state == old @state and @has_same_move(old self)
     }
   }
 
@@ -446,8 +479,11 @@ pub fn Arm.update(edit self, news: [News], is_cut_off: Bool) {
   if first_fault is some(reason) {
     @state = :holding(reason)
     @aim = :nothing
+    @is_on_move = false
   } else if @state is :released(_, _) and @statuses.all(status => status.phase is :started) {
     @state = if @aim is :path { :following } else { :ready }
+    @is_on_move = @aim is :targets
+    if @is_on_move { @move_targets.copy_from(@targets) }
   }
 }
 

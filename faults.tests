@@ -256,6 +256,7 @@ fn random_limits(around: i32, edit rng: random.Rng) -> Limits {
 fn change_limits_with_faults(seed: Int, cycles: Size) -> (Int, Int) {
   var rig = Rig.ready(joints, seed), twin = Rig.ready(joints, seed), rng = random.new(seed)
   var limits = List.filled(joints, Limits {}), listener = Listener {}, made = 0, refused = 0
+  var plain_move: List<i32>? = none
   for _ in 0..cycles {
     if rng.below(3) == 0 {
       var same_rng = copy rng
@@ -272,8 +273,10 @@ fn change_limits_with_faults(seed: Int, cycles: Size) -> (Int, Int) {
       waypoints = random_path(rig.positions(), edit rng)
       if rng.below(3) == 0 {
         expect rig.driver.move_to(waypoints[0].targets) == twin.driver.move_to(waypoints[0].targets)
+        plain_move = waypoints[0].targets
       } else {
         expect rig.driver.follow(waypoints) == twin.driver.follow(waypoints)
+        plain_move = none
       }
     }
 
@@ -284,7 +287,14 @@ fn change_limits_with_faults(seed: Int, cycles: Size) -> (Int, Int) {
       limits[joint] = wanted
       if rig.driver.state() is :following { made += 1 }
     } catch refusal {
-      expect refusal is :conflicts_with_command and rig.driver.state() is not :ready | :holding(_)
+      expect refusal is :conflicts_with_command and rig.driver.state() is not :holding(_)
+      if rig.driver.state() is :ready {
+        // Only a plain move that the joint hasn't finished can be in the way.
+        target = (plain_move else panic("a finished path is over"))[joint]
+        expect not wanted.has(target)
+        if rig.driver.position(joint) is some(at) { expect (Int(at) - target).abs() > 100 }
+      }
+
       refused += 1
     }
 

@@ -399,8 +399,8 @@ pub fn Driver.follow(edit self, waypoints: [Waypoint]) -> u64 fails Refusal {
 }
 
 // Gives one joint a new range and top speed, at once and in any state. Any move or path goes on, so
-// the change is refused if it rules out a move or a leg that not every joint has reported starting.
-// One that has started runs to its end, even beyond the new limits. To stop either, `hold` first.
+// the change is refused if it rules out a move or a leg that's still to be sent, or that has
+// started and isn't over. A hold ends them all, so to have the new limits at once, `hold` first.
 pub fn Driver.set_limits(edit self, joint: Int, limits: Limits) fails Refusal {
   claim succeeds
     == (0 <= joint < @joint_count

@@ -340,20 +340,20 @@ test "a path goes on with the same timing through a change of limits" {
   expect rig.driver.move_to([0, 0, 1001]) fails :out_of_range(2)
 }
 
-test "a change can't rule out a leg until every joint has started it, and the path goes on" {
-  // Each has a joint, limits that only just fit, and ones that rule out the leg that starts then.
-  (joint, enough, too_tight, start) = each(
-    (1, Limits { low: -4000 }, Limits { low: -3999 }, 0),
-    (1, Limits { high: 4000 }, Limits { high: 3999 }, 20),
-    (0, Limits { low: 0 }, Limits { low: 1 }, 60),
-    (2, Limits { top_speed: 30_000 }, Limits { top_speed: 29_999 }, 60),
+test "a change can't rule out a leg until it's over, and the path goes on" {
+  // Each has a joint, limits that only just fit, and ones that rule out the leg that ends then.
+  (joint, enough, too_tight, end) = each(
+    (1, Limits { low: -4000 }, Limits { low: -3999 }, 20),
+    (1, Limits { high: 4000 }, Limits { high: 3999 }, 60),
+    (0, Limits { low: 0 }, Limits { low: 1 }, 80),
+    (2, Limits { top_speed: 30_000 }, Limits { top_speed: 29_999 }, 80),
   )
 
   for cycle in -9..=80 {
     var rig = rig_on(three_legs)
     rig.run_through(cycle)
     rig.driver.set_limits(joint, enough)
-    if cycle < start {
+    if cycle < end {
       expect rig.driver.set_limits(joint, too_tight) fails :conflicts_with_command
       expect rig.driver.limits(joint) == enough
     } else {
@@ -396,7 +396,7 @@ test "a change can't rule out the last leg while it runs, by its target or by it
   expect rig.driver.has_arrived() and rig.positions() == [100_000, 0, 0]
 }
 
-test "a change can't rule out a leg until every joint has started the next" {
+test "a joint that's on its way back in may be given a range that it's still outside" {
   var rig = rig_on([
     Waypoint { targets: [2000, 0, 0], periods: 20 },
     Waypoint { targets: [0, 0, 0], periods: 20 },

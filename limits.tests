@@ -108,6 +108,7 @@ fn Rig.limits(self) -> List<Limits> {
 }
 
 const tight = Limits { low: -1000, high: 1000, top_speed: 100_000 }
+const tight_range = Limits { low: -1000, high: 1000 }
 
 test "new limits read back, move nothing, use no command number, and bind the next move" {
   var rig = Rig.ready(3)
@@ -198,10 +199,10 @@ test "limits can be changed over a cable that works in only one direction" {
   expect rig.positions() == [0, 0, 1000]
 }
 
-test "a plain move goes on through a change, and can't be ruled out until it has started" {
+test "a plain move goes on through a change, and can't be ruled out until it has arrived" {
   var rig = Rig.ready(3)
   _ = rig.driver.move_to([0, 5000, 0])
-  cycle = each(-9..4)
+  cycle = each(-9..=5)
   rig.run_through(cycle)
   state = rig.driver.state()
 
@@ -209,7 +210,7 @@ test "a plain move goes on through a change, and can't be ruled out until it has
   just_enough = Limits { low: 5000, high: 5000, top_speed: 0 }
   rig.driver.set_limits(1, just_enough)
   too_tight = each(Limits { high: 4999 }, Limits { low: 5001 })
-  if cycle < 0 {
+  if cycle < 5 {
     expect rig.driver.set_limits(1, too_tight) fails :conflicts_with_command
     expect rig.driver.limits(1) == just_enough
   } else {
@@ -217,8 +218,11 @@ test "a plain move goes on through a change, and can't be ruled out until it has
   }
 
   expect rig.driver.state() == state
-  rig.run_to(4.5)
-  rig.expect_near([0, 4500, 0])
+  if cycle < 5 {
+    rig.run_to(4.5)
+    rig.expect_near([0, 4500, 0])
+  }
+
   rig.run_through(6)
   expect rig.driver.has_arrived() and rig.positions() == [0, 5000, 0]
 }
@@ -249,15 +253,71 @@ test "a jammed joint's plain move can't be ruled out until a hold, but an arrive
   rig.ring.jam_motor(0)
   _ = rig.driver.move_to([3000, 3000, 0])
   rig.run(30)
-  narrow = Limits { low: -1000, high: 1000 }
-  expect rig.driver.set_limits(0, narrow) fails :conflicts_with_command
-  rig.driver.set_limits(1, narrow)
+  expect rig.driver.set_limits(0, tight_range) fails :conflicts_with_command
+  rig.driver.set_limits(1, tight_range)
 
   rig.driver.hold()
-  rig.driver.set_limits(0, narrow)
+  rig.driver.set_limits(0, tight_range)
   rig.run(2)
   rig.ring.free_motor(0)
   rig.driver.resume()
   rig.run(30)
   expect rig.positions() == [0, 3000, 0]
 }
+
+test "a plain move is over for a joint up to the allowance from its target, and no further" {
+  allowance = each(u32(0), 100, 700)
+  beyond = each(0, 1)
+  var rig = Rig.ready(3, settings: Settings { allowance })
+  rig.ring.jam_motor(2)
+  _ = rig.driver.move_to([0, 0, i32(each(-1, 1) * (Int(allowance) + beyond))])
+  rig.run(12)
+  if each(false, true) { _ = rig.driver.move_to([0, 0, 0]) }
+  if beyond == 0 {
+    rig.driver.set_limits(2, Limits { low: 0, high: 0 })
+  } else {
+    expect rig.driver.set_limits(2, Limits { low: 0, high: 0 }) fails :conflicts_with_command
+  }
+}
+
+test "a move or a leg isn't over while one joint hasn't reported starting the next" {
+  var rig = Rig.ready(3)
+  rig.ring.break_link(2)
+  if each(true, false) {
+    _ = rig.driver.follow([to([20_000, 0, 0]), to([0, 0, 0])])
+  } else {
+    _ = rig.driver.move_to([50_000, 0, 0])
+    rig.run_through(11)
+    _ = rig.driver.move_to([0, 0, 0])
+  }
+
+  // The next one starts at 20, and joint 2's answer is lost then.
+  rig.run_through(19)
+  rig.ring.garble(3, :b)
+  rig.run()
+  expect rig.starts() == [2, 2, 2]
+  expect rig.driver.set_limits(0, tight_range) fails :conflicts_with_command
+  rig.run()
+  rig.driver.set_limits(0, tight_range)
+}
+
+test "a plain move is over once a path has started, or a hold has come between" {
+  var rig = Rig.ready(3)
+  _ = rig.driver.move_to([5000, 0, 0])
+  if each(true, false) {
+    rig.run_through(5)
+    _ = rig.driver.follow([to([0, 0, 0])])
+    rig.run(12)
+  } else {
+    rig.run_through(1)
+    if each(true, false) { rig.driver.hold() } else { rig.ring.restart_joint(1) }
+    rig.run(12)
+    rig.driver.resume()
+    _ = rig.driver.move_to([0, 0, 0])
+  }
+
+  expect 1000 < rig.positions()[0] < 4900
+  rig.driver.set_limits(0, tight_range)
+}
+
+expect "{jointring.Refusal.conflicts_with_command}".contains("has started and isn't over")
