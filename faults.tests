@@ -108,6 +108,40 @@ test "a long run with faults keeps the rules, and still gets work done" {
   expect run_with_faults(1, 10_000) > 200
 }
 
+// Leaves a cable sound, broken or working one way, or has it snap during the next cycle.
+fn Rig.jiggle(edit self, link: Size, edit rng: random.Rng) {
+  @ring.mend_link(link)
+  if rng.below(2) == 0 { @ring.garble(link, End.all[rng.below(2)], frames: 1000) }
+  match rng.below(4) {
+    0 => @ring.break_link(link)
+    1 => @ring.break_link(link, after: @period - @ring.time % @period + rng.below(8000))
+    else => {}
+  }
+}
+
+test "whatever one loose cable does, the arm goes on, and its joints start together" (seed: Int) {
+  var rig = Rig.ready(joints, seed), rng = random.new(seed), witness = Witness {}
+  link = rng.below(joints + 1)
+  for _ in 0..20 {
+    rig.jiggle(link, edit rng)
+
+    // A snap can cost the joints one cycle, and two in a row would rightly hold the arm.
+    for _ in 0..rng.between(2, 25) {
+      if rig.driver.state() is :ready {
+        targets = List.filled_by(joints, _ => i32(rng.below(1000)))
+        witness.targets[rig.driver.move_to(targets)] = targets
+      }
+
+      rig.run()
+      witness.look_at(rig)
+      expect rig.driver.state() is not :holding(_)
+      for joint in 0..joints { expect rig.ring.clock_error(joint).abs() <= 100 }
+    }
+  }
+
+  expect witness.instants.size >= 2
+}
+
 // A slow model of a path, which goes by the true time and knows nothing of the driver.
 type Itinerary {
   first_number: u64 = 0,

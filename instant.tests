@@ -232,6 +232,19 @@ test "small changes of delay that cancel out are never seen while one direction 
     == [139 * period + if is_lost { 5193 } else { 0 }, 139 * period]
 }
 
+test "a broken cable that comes back one way, with any delay, shifts no start" {
+  var rig = Rig.new(Ring.new([Crystal {}, Crystal {}, Crystal {}], [900, 900, 900, 900]))
+  rig.run(30)
+  rig.driver.resume()
+  link = each(0..=3)
+  rig.ring.break_link(link)
+  rig.run()
+  rig.ring.mend_link(link, 900 + each(-800, -480, 0, 200, 480, 501, 5000))
+  rig.ring.garble(link, each(End.all), frames: 100)
+  rig.run(each(0, 3, 8, 20))
+  rig.expect_one_movement_or_none()
+}
+
 // The driver's last cycle comes 4 µs before its tick, with `periods_left` before the instant.
 fn starts_if_the_driver_dies(periods_left: Size) -> List<Size> {
   var rig = rig_with(periods_left + 1)
