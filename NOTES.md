@@ -11,7 +11,7 @@ None.
    - **A late fault.** A joint that misses the first two cycles of the release, or that restarts or is cut off five periods or more before the instant, cancels the movement everywhere, whatever frames are lost. So does a hold that's asked for three periods or more before it. After that, some joints may start without the others. If no frame is lost, that takes a restart in the last two periods, a cut in the last three, or a hold whose frames are under way at the instant. The arm then holds, and every joint has stopped within five periods of the instant. A driver whose last cycle is three periods before the instant can split the joints too, as their watchdogs run out on either side of it.
    - **A jump in a crystal's drift.** It shifts that joint's start by up to four times what it adds in a period, and the arm may hold too late to cancel that, or not at all. So the default settings allow a jump of 120 parts per million, while the clock is measured in every cycle. If it goes unmeasured for nine periods, it's twelve times, and 40 parts per million.
    - **A delay that can't be measured.** A link has to be as fast in both directions. And while one direction is lost, a change in a link's delay that's within the tolerance passes for a change in the clocks, and shifts starts by up to a quarter more than its size. Such changes can add up without limit, if those in other links cancel them.
-5. One broken cable is located, and doesn't stop the arm.
+5. One broken cable is located, and doesn't stop the arm. Nor does its coming back in only one direction, with the delay that was last measured for it.
 6. A cycle sends one frame in each direction, and nothing allocates once the driver has started.
 7. A damaged frame never moves a joint, and never crashes a joint or the driver.
 8. Until it's stopped, every joint on a path is driven to the same fraction of the same leg at the same instant, to within the clock tolerance and one count. Rule 4's limits apply.
@@ -41,6 +41,7 @@ None.
 - A new driver goes on from the highest command number that the joints remember.
 - A joint that's switched on, or has stopped by itself, takes no command until it has been told to hold.
 - A clock that hasn't been measured for nine periods isn't aligned, and nor is one whose timestamp is further than the tolerance outside its frame's trip. While one direction is lost, the known delays are used, as long as they add up to the other frame's trip. They only keep a clock aligned: one that isn't stays that way until the bad cable is mended or unplugged.
+- A broken link that comes back in only one direction counts with its last measured delay, and is given whatever the frame's trip differs by, up to the tolerance. So a change in that link shifts no start. The clocks go unmeasured, and the arm holds, if it differs by more, if it was never measured, or if two links haven't been measured since they were broken or cut off. `link_delay_ns` gives none for it until it's measured both ways.
 - The delays on each side of a joint can be wrong for a cycle or two after it restarts.
 - The first cycle that reads `wrong_count` makes every joint unreachable, so an arm that was running holds as `unreachable(0)`. A joint whose slot has moved stops by itself, and for rule 4 the change counts as a restart.
 - If one cable is mended and another that's nearer end a breaks, both between the two frames of one cycle, the frames meet too many joints. That can't be told from a ring that has gained one, so it reads `wrong_count` too.

@@ -149,5 +149,6 @@ These run on the simulated ring, with drift, jitter, garbled frames, snapping ca
 - That a change of limits, accepted or refused, leaves the motors doing just what they would have done without it.
 - That the driver doesn't start with limits that don't fit, or an empty range.
 - That the arm goes on through any one break, and works again after a repair.
+- That it also goes on, with its joints starting together, while one loose cable breaks and comes back with the same delay, in one direction or both. One that comes back one way with another delay may hold the arm, but shifts no start.
 - That a joint that has restarted doesn't repeat a command, and that no movement is released until its clock is aligned again.
 - That no joint starts at the wrong time, or with another's target, when the ring gains a joint and the count shows it. The simulation can't close up a ring that has lost one.

@@ -309,8 +309,8 @@ test "a joint that restarts while its clock can't be measured isn't left behind"
   rig.ring.break_link(0)
   rig.run()
 
-  // The new cable only works one way, so its delay stays unknown.
-  rig.ring.mend_link(0)
+  // The new cable only works one way, so if it's another length, its delay stays unknown.
+  rig.ring.mend_link(0, each(rig.ring.delay(0), 5000))
   rig.ring.garble(0, :a, frames: 100)
   rig.ring.restart_joint(1)
   rig.run()

@@ -22,19 +22,23 @@ type Interval = Int where -(1 << 60) < it < 1 << 60
 // A clock that hasn't been measured for this many periods is no longer trusted.
 const max_unmeasured_periods = 9
 
+// A link's delay as last measured. One that has been broken or cut off since `is_in_doubt`, as its
+// cable may have been replaced by one of another length.
+data Link { delay: Delay? = none, is_in_doubt: Bool = false }
+
 pub type Timing {
   pub readonly joints: JointCount,
   pub readonly clocks: List<Tracker>,
-  delays: List<Delay?>,
+  links: List<Link>,
   pub readonly settings: Settings,
-} where clocks.size == joints and delays.size == joints + 1
+} where clocks.size == joints and links.size == joints + 1
   claim every clock in @clocks {
     if clock.is_settled() { clock.is_within(@settings.tolerance_ns) }
   }
 
 pub fn Timing.new(joints: JointCount, settings: Settings) -> Timing {
   clocks = List.filled(joints, Tracker.new())
-  Timing { joints, clocks, delays: List.filled(joints + 1, none), settings }
+  Timing { joints, clocks, links: List.filled(joints + 1, Link {}), settings }
 }
 
 pub fn Timing.is_aligned(self, joint: Size, now: Time) -> Bool {
@@ -51,7 +55,7 @@ pub fn Timing.is_aligned(self, joint: Size, now: Time) -> Bool {
 pub fn Timing.delay(self, link: Size) -> Delay? {
   require link <= @joints
 
-  @delays[link]
+  if @links[link].is_in_doubt { none } else { @links[link].delay }
 }
 
 pub fn Timing.measure(edit self, cables: Wiring, from_a: Lane, from_b: Lane) {
@@ -64,15 +68,17 @@ pub fn Timing.measure(edit self, cables: Wiring, from_a: Lane, from_b: Lane) {
     :broken(_) | :severed(_, _) | :unknown => {
       @measure_turned(from_a)
       @measure_turned(from_b)
-      @measure_one_way(from_a)
-      @measure_one_way(from_b)
+      @measure_one_way(from_a, other: from_b)
+      @measure_one_way(from_b, other: from_a)
     }
     :wrong_count => return
   }
 
   @check_clocks(from_a)
   @check_clocks(from_b)
-  if cables is :severed(first, last) { @delays[first..=last].fill(none) }
+  if cables is :severed(first, last) {
+    for edit link in @links[first..=last] { link.is_in_doubt = true }
+  }
 }
 
 fn Timing.measure_whole(edit self, from_a: Lane, from_b: Lane) {
@@ -84,13 +90,13 @@ fn Timing.measure_whole(edit self, from_a: Lane, from_b: Lane) {
     first = from_a.report(joint) else return
     second = from_b.report(joint) else return
     distance = @measure_joint(joint, round_trip, first.stamp, second.stamp - first.stamp)
-    @delays[joint] = Delay.of(distance - previous)
+    @links[joint] = Link { delay: Delay.of(distance - previous) }
     previous = distance
   }
 
   // Distances average both directions. So must this, or the last link would get all their jitter.
   both_ways = from_a.trip.received - from_a.trip.sent + from_b.trip.received - from_b.trip.sent
-  @delays[@joints] = Delay.of(both_ways / 2 - previous)
+  @links[@joints] = Link { delay: Delay.of(both_ways / 2 - previous) }
 }
 
 fn Timing.measure_turned(edit self, lane: Lane) {
@@ -102,12 +108,11 @@ fn Timing.measure_turned(edit self, lane: Lane) {
     joint = frame.slot_at(lane.origin, hop, @joints)
     report = lane.report(joint) else return
     distance = @measure_joint(joint, lane.trip, report.stamp, lane.time_beyond(joint))
-    @delays[@link_at(lane, hop)] = Delay.of(distance - previous)
+    @links[@link_at(lane, hop)] = Link { delay: Delay.of(distance - previous) }
     previous = distance
   }
 
-  // The broken cable may be replaced by one of another length.
-  @delays[@link_at(lane, reached)] = none
+  @links[@link_at(lane, reached)].is_in_doubt = true
 }
 
 // Gives the joint's tracker a sample, and returns the joint's distance from the loop's end, in
@@ -127,20 +132,29 @@ fn Timing.measure_joint(edit self, joint: Size, trip: Trip, stamp: Time, gap: In
 // When only one frame gets through, the delays that are already known stand in for the other, as
 // long as they still add up to its trip. They can do that and still be wrong, which looks like a
 // jump in a clock. So they only keep a clock settled, and never settle one.
-fn Timing.measure_one_way(edit self, lane: Lane) {
-  require lane.joints == @joints
+fn Timing.measure_one_way(edit self, lane: Lane, other: Lane) {
+  require lane.joints == @joints, other.joints == @joints
 
   if lane.route is not :through(_) { return }
   var expected = 0
-  for delay in @delays { expected += delay else return }
-  if (lane.trip.received - lane.trip.sent - expected).abs() > @settings.tolerance_ns { return }
+  for link in @links { expected += link.delay else return }
+  surplus = lane.trip.received - lane.trip.sent - expected
+  if surplus.abs() > @settings.tolerance_ns { return }
+
+  // A link that's in doubt is given the surplus, so a change in it doesn't pass for one of clocks.
+  // There's no telling how two would share it.
+  if @links.count(link => link.is_in_doubt) > 1 { return }
 
   var passed = lane.trip.sent
   for hop in 0..@joints {
     joint = frame.slot_at(lane.origin, hop, @joints)
     report = lane.report(joint) else return
-    delay = @delays[@link_at(lane, hop)] else panic("every delay was just added up")
-    passed = Time.of(passed + delay) else return
+    link = @links[@link_at(lane, hop)]
+    delay = link.delay else panic("every delay was just added up")
+    passed = Time.of(passed + delay + if link.is_in_doubt { surplus } else { 0 }) else return
+
+    // If a cable changed between the two frames, the other has measured the joints on its side.
+    if other.report(joint) is not none { continue }
     edit clock = @clocks[joint]
     if clock.is_settled() { clock.observe(passed, report.stamp - passed, @settings) }
   }

@@ -33,6 +33,19 @@ test "after a break, the other links are measured from both ends" {
   expect rig.delays() == expected
 }
 
+test "a link that comes back one way has no delay until it has been measured both ways" {
+  var rig = steady_rig()
+  rig.run()
+  rig.ring.break_link(1)
+  rig.run()
+  rig.ring.mend_link(1)
+  rig.ring.garble(1, :a, frames: 20)
+  rig.run(20)
+  expect rig.delays() == [310, none, 9000, 702]
+  rig.run()
+  expect rig.delays() == [310, 45, 9000, 702]
+}
+
 test "links that are cut off have no delay" {
   var rig = steady_rig()
   rig.run()

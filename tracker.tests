@@ -154,6 +154,33 @@ test "a clock that jumps with one direction lost is aligned once the cable is me
   rig.expect_aligned(within: 25)
 }
 
+test "clocks stay aligned though a cable breaks between the two frames of every cycle" {
+  var rig = quiet_rig(Settings {})
+  link = each(0..=2)
+  for _ in 0..30 {
+    rig.ring.mend_link(link)
+
+    // End a's frame takes 1,500 ns, and is just past the link when it breaks.
+    rig.ring.break_link(link, after: 1_000_000 - rig.ring.time % 1_000_000 + 500 * (link + 1) + 1)
+    rig.run()
+    expect rig.driver.wiring is :unknown
+    rig.expect_aligned(within: 0)
+  }
+}
+
+test "a link's delay is remembered through two breaks, but only one link's is relied on" {
+  var rig = quiet_rig(Settings {})
+  for link in [1, 2] { rig.ring.break_link(link) }
+  rig.run()
+  rig.ring.mend_link(2)
+  is_measured_between = each(false, true)
+  if is_measured_between { rig.run() }
+  rig.ring.mend_link(1)
+  rig.ring.garble(1, :a, frames: 100)
+  rig.run(20)
+  for joint in 0..2 { expect rig.driver.is_aligned(joint) == is_measured_between }
+}
+
 test "clocks aren't trusted on delays that no longer add up" {
   var rig = settled_rig()
   rig.ring.mend_link(2, 5000)
