@@ -132,6 +132,34 @@ test "a frame whose slot already holds a report is dropped" {
   expect joint == released_joint()
 }
 
+// Firmware as the comment on `pass` has it, for a row of joints with a break on each side. The
+// frame has passed `hops` joints, and the first break is behind it. Returns how often it's turned.
+fn turns_between_breaks(joints: Size, origin: End, hops: Size) -> Int {
+  slots = hops + joints + 1
+  var bytes = List.filled(frame.size_for(slots), u8(0))
+  frame.write_header(edit bytes, Header { order: :hold, origin, time: 0, watchdog: 1000 })
+  for slot in 0..slots {
+    frame.write_setpoint(edit bytes, slot, Setpoint { target: 0, steering: Steering {} })
+  }
+
+  for _ in 0..hops { frame.count_hop(edit bytes) }
+  frame.seal(edit bytes)
+
+  var row = List.filled(joints, Joint.new()), at = 0, side = origin, turns = 0, is_turning = false
+  while turns < 1000 and row[at].pass(edit bytes, side, 0, 0) {
+    if is_turning { turns += 1 }
+    next = if side == origin { at + 1 } else { at - 1 }
+    is_turning = not (0 <= next < joints)
+    if is_turning { side = side.opposite() } else { at = next }
+  }
+
+  turns
+}
+
+test "a frame that's caught between two breaks is turned once, and then dropped" {
+  expect turns_between_breaks(each(2, 1, 5), each(End.all), hops: each(1, 0)) == 1
+}
+
 // It stood at 10, and goes to 70 while its counter runs from 150 to 750.
 fn joint_on_a_leg() -> Joint {
   var joint = Joint.new(), bytes = frame_for(:stage_leg(1, 600))
