@@ -29,6 +29,32 @@ pub fn commands_applied(edit controller: Joint, events: [Event]) -> List<u64> {
   numbers
 }
 
+pub data Visit { controller: Joint, side: End, now: Time, position: Position }
+
+// Hands one frame to any joints, on any sides, until one drops it. Returns how often it was taken
+// going the other way than before. So no firmware can keep a frame going back and forth.
+pub fn times_turned(edit bytes: [u8], visits: [Visit]) -> Int {
+  claim result <= 1
+
+  var turns = 0, last_side: End? = none
+  for visit in visits {
+    invariant 0 <= turns <= 1
+    invariant if last_side is some(side) {
+      frame.read_header(bytes) is some(sent)
+        and if side == sent.origin { turns == 0 } else { frame.returns(bytes) > 0 }
+    } else {
+      turns == 0
+    }
+
+    var controller = copy visit.controller
+    if not controller.pass(edit bytes, visit.side, visit.now, visit.position) { break }
+    if last_side == visit.side.opposite() { turns += 1 }
+    last_side = visit.side
+  }
+
+  turns
+}
+
 // An adapter that may answer anything at each end, but doesn't itself allocate or panic.
 pub data Adapter { time: Time, outcomes: [Bus.exchange; 2], replies: [List<u8>; 2] }
 
