@@ -21,6 +21,7 @@ None.
 12. A change of limits never sets a joint moving, and never alters another joint's limits. One that's refused leaves everything as it was.
 13. A driver that has seen the wrong number of joints never releases another movement, or gives another position. Breaking and mending one cable never brings that about.
 14. Unless the arm is holding, new limits are accepted only if the rest of that joint's work keeps to them, to within the allowance. A plain move is judged by its target, and a leg by its target and speed.
+15. A frame is turned back once at most, and is dropped at a second break.
 
 ## Other rules
 - A joint is unreachable at once if the frames from both ends came back without it, and otherwise when it has missed two cycles in a row.

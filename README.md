@@ -78,7 +78,7 @@ A move or a leg is *over* once every joint has reported starting the next, or th
 
 **Start a new driver after you add, remove or reorder joints.** Joints are known only by their place in the ring. Once the wiring has read `wrong_count`, it stays so for that driver, whatever the cables do: the arm holds, no joint has a position, and a resume is refused. But the count can't show joints that change places, or a gain that a cut hides at once. The driver doesn't notice those, and joints would get each other's targets and limits.
 
-For hardware, provide the `Bus` port yourself: a clock, and a call that sends a frame and polls for its return, with a timestamp for each. joint.stet is what a joint's firmware runs, and frame.stet has the format. The firmware has to drive its motor to `goal_at(now)`, between frames too, since `goal` is only where a leg ends.
+For hardware, provide the `Bus` port yourself: a clock, and a call that sends a frame and polls for its return, with a timestamp for each. joint.stet is what a joint's firmware runs, and frame.stet has the format. The firmware has to drive its motor to `goal_at(now)`, between frames too, since `goal` is only where a leg ends. At a broken cable it hands the frame to `pass` again, and drops it if that returns false, as it does at the frame's second break.
 
 `stet run demo/main.stet` takes seven joints through a break, a second break and a repair.
 
@@ -124,6 +124,7 @@ A frame is *sound* if it's well formed and its checksum is right.
 
 **A joint**
 - It never applies a command number twice, whatever bytes reach it from either side, for as long as it stays switched on. It applies a command only after a release of that number.
+- It drops a frame that has been turned back and is heading out again. So whatever joints a frame meets, and from whichever sides, it's turned once at most. The rules below are for all other frames.
 - It takes every sound frame that has a target for it, and stops if the frame says "hold". It reads its target and clock setting from the slot for its place in the ring, and leaves a true report there. If that isn't the slot it had before, it stops until it's told to hold.
 - The frame goes on sound, with this joint counted once, and with the other joints' targets, clock settings and reports as they were.
 - It also passes on a sound frame that's on its way back. The timestamp that it adds then is only tested.

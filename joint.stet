@@ -38,8 +38,9 @@ pub fn Joint.new() -> Joint {
 }
 
 // Handles a frame that arrived on the given side, when the joint's counter read `now`. Returns
-// false if the frame is damaged, and must be dropped. Otherwise send it on from the other side. If
-// the cable there is broken, pass it here again as if it had come back by that cable.
+// false if the frame must be dropped. Otherwise send it on from the other side. If the cable there
+// is broken, pass it here again as if it had come back by that cable, and go by the new answer.
+// A frame is dropped if it's damaged, or at its second break, since it's only ever turned once.
 pub fn Joint.pass(edit self, edit bytes: [u8], side: End, now: Time, position: Position) -> Bool {
   claim never allocates
   claim @applied == old @applied and (@goal == old @goal or @goal is none)
@@ -66,9 +67,16 @@ pub fn Joint.pass(edit self, edit bytes: [u8], side: End, now: Time, position: P
     identical(self, old self)
   }
 
-  // A sound frame is always taken. The joint obeys its own slot, and leaves a true report there.
+  // A frame that has been turned back never heads out again.
+  spec was_turned = (old bytes).get(3) != 0
+  claim if was_turned and frame.read_header(old bytes) is some(sent) and sent.origin == side {
+    not result
+  }
+
+  // Any other sound frame is taken. The joint obeys its own slot, and leaves a true report there.
   claim if frame.read_header(old bytes) is some(sent)
       and sent.origin == side
+      and not was_turned
       and own_slot(old bytes, side) is some(slot)
       and frame.read_setpoint(old bytes, slot) is some(setpoint) {
     result
@@ -84,7 +92,7 @@ pub fn Joint.pass(edit self, edit bytes: [u8], side: End, now: Time, position: P
   claim if frame.read_header(old bytes) is some(sent) {
     if sent.origin != side {
       result
-    } else if own_slot(old bytes, side) is none {
+    } else if not was_turned and own_slot(old bytes, side) is none {
       result and @phase is :tripped
     }
   }
@@ -120,6 +128,9 @@ pub fn Joint.pass(edit self, edit bytes: [u8], side: End, now: Time, position: P
     }
 
     frame.count_return(edit bytes)
+  } else if frame.returns(bytes) > 0 {
+    // This is its second break, and it would go round between the two without end.
+    return false
   } else if hops >= slots {
     // The driver is counting its joints, or doesn't know about this one.
     @stop(:tripped)

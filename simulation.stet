@@ -139,15 +139,13 @@ pub Ring is Bus {
       if not @cross(link, toward, edit bytes) { return :lost }
       index = if toward is :b { link } else { link - 1 }
       if not (0 <= index < @nodes.size) { return :back(Trip { sent, received: @time }) }
-      if not @nodes[index].pass(edit bytes, toward.opposite(), @time) { return :lost }
 
-      onward = if toward is :b { link + 1 } else { link - 1 }
-      if not @is_broken(onward) {
-        link = onward
-      } else if toward != end and @nodes[index].pass(edit bytes, toward, @time) {
-        toward = end
-      } else {
-        return :lost  // A frame is only turned once, or it would circle between two breaks.
+      // The firmware does just what the comment on `Joint.pass` says.
+      loop {
+        if not @nodes[index].pass(edit bytes, toward.opposite(), @time) { return :lost }
+        link = if toward is :b { index + 1 } else { index }
+        if not @is_broken(link) { break }
+        toward = toward.opposite()
       }
     }
   }

@@ -48,6 +48,35 @@ test "any one or two breaks are located, and only the joints between them go sil
   expect rig.driver.wiring is :whole
 }
 
+test "a frame that's turned toward a second break is dropped, and the next cycle locates both" {
+  var rig = Rig.ready(4)
+  rig.ring.break_link(3)
+  rig.ring.wait_for_tick(rig.period)
+  rig.ring.break_link(1, after: rig.ring.delay(0) + rig.ring.delay(1) + 20)
+  var keeper = Keeper {}
+  with Bus = edit rig.ring, Bus = edit keeper { rig.driver.cycle() }
+
+  // It passed three joints on its way out, and joints 2 and 1 on its way back.
+  expect keeper.outcome == :lost
+    and frame.hops(keeper.bytes) == 3
+    and frame.returns(keeper.bytes) == 2
+  rig.run()
+  expect rig.driver.wiring == :severed(1, 3) and rig.driver.state() == :holding(:unreachable(1))
+}
+
+// Keeps end a's frame as the last joint to take it left it.
+type Keeper { outcome: Bus.exchange? = none, bytes: List<u8> = [] }
+
+Keeper is Bus {
+  forward now
+
+  fn exchange(edit self, end: frame.End, edit bytes: [u8]) -> Bus.exchange {
+    outcome = Bus.exchange(end, edit bytes)
+    if end is :a { self = Keeper { outcome, bytes: copy bytes } }
+    outcome
+  }
+}
+
 test "when one frame is lost, the other still collects every position" {
   var rig = Rig.new(Ring.typical(3))
   rig.ring.garble(each(0..=3), each(frame.End.all))
