@@ -1,7 +1,7 @@
 # Notes
 
 ## Open questions
-None.
+- **Should two cables that change within one cycle take a new driver?** If one cable is mended and another that's nearer end a breaks, both between the cycle's two frames, the frames meet too many joints. That looks just like a broken ring that has gained one, so here it reads `wrong_count`, for good. The other way would be to wait for a second such cycle, in which a cut could hide a real gain.
 
 ## Rules that must always hold
 1. The arm is never told to move until every joint has confirmed the same command number.
@@ -45,5 +45,4 @@ None.
 - A broken link that comes back in only one direction counts with its last measured delay, and is given whatever the frame's trip differs by, up to the tolerance. So a change in that link shifts no start. The clocks go unmeasured, and the arm holds, if it differs by more, if it was never measured, or if two links haven't been measured since they were broken or cut off. `link_delay_ns` gives none for it until it's measured both ways.
 - The delays on each side of a joint can be wrong for a cycle or two after it restarts.
 - The first cycle that reads `wrong_count` makes every joint unreachable, so an arm that was running holds as `unreachable(0)`. A joint whose slot has moved stops by itself, and for rule 4 the change counts as a restart.
-- If one cable is mended and another that's nearer end a breaks, both between the two frames of one cycle, the frames meet too many joints. That can't be told from a ring that has gained one, so it reads `wrong_count` too.
 - Times are nanoseconds below 2^60, which is 36 years, so an adapter should count from its own start and not from 1970.

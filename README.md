@@ -87,7 +87,7 @@ For hardware, provide the `Bus` port yourself: a clock, and a call that sends a 
 - **Clocks.** Each joint sees a frame go out and a frame come back in every cycle, which gives both its distance and its clock's offset. That assumes that a link is as fast in both directions. Clocks are aligned after eight cycles.
 - **Movements.** A command is staged, confirmed by every joint, and then released for an instant seven periods ahead. That leaves time to cancel it everywhere if one joint misses the release. So a new command can be given every nine or ten cycles.
 - **Paths.** Each leg is a command, staged with its time. The first starts as a plain move would. Once every joint has started a leg, the next is staged, and released for the instant that this one ends. Each joint works out its place on the leg from its steered clock, and the driver checks each report against the path at that report's timestamp. The arm is `ready` once every joint has reported from after the end.
-- **Holds.** The arm holds if a joint is unreachable, has stopped by itself, answers wrongly or loses its clock. On a path it also holds if a joint is more than the allowance off it (`strayed(joint)`), or a leg can't be released seven periods ahead (`late`). A joint that hears nothing for three periods stops by itself.
+- **Holds.** The arm holds if the count of joints is wrong, or a joint is unreachable, has stopped by itself, answers wrongly or loses its clock. On a path it also holds if a joint is more than the allowance off it (`strayed(joint)`), or a leg can't be released seven periods ahead (`late`). A joint that hears nothing for three periods stops by itself.
 - **Limits.** A fault or a hold in the last five periods before the instant can leave some joints starting without the others, until the hold or their watchdogs stop them. A sudden change in a crystal's drift, or a delay that can't be measured, can put a start outside the tolerance. Rule 4 in NOTES.md has the exact limits, which apply to each leg of a path too.
 
 The driver's share of a cycle was measured at about 0.8 µs for 7 joints and 17 µs for 254, and about a quarter more on a path. `follow` checks and copies the whole path at once, which for 1,000 waypoints took about 30 µs with 7 joints and 1 to 2 ms with 254, so allow for that between two cycles. `set_limits` checks the rest of a path for one joint, which took up to 5 µs. To measure it, build bench/main.stet with `stet build` and run it.
@@ -101,7 +101,7 @@ A frame is *sound* if it's well formed and its checksum is right.
 - A cycle sends a release only if every joint's latest report confirms that command number. A new command's number is higher than any that this driver has used or that the joints last reported.
 - Once the frames come back with a joint left between them, or a joint has missed two cycles in a row, the frames from both ends say "hold" in each later cycle, until a resume.
 - `hold` always starts a hold. Only `resume` ends one, and it does so just when every joint confirmed the hold in the last cycle and counts as aligned.
-- Once the wiring has read `wrong_count`, it stays so, the arm holds, no joint has a position, and `resume` is refused as `ring_changed`. Frames that met the right number of joints, or were turned back at one and the same link, never make it read so. That a ring that has changed does is only tested.
+- Once the wiring has read `wrong_count`, it stays so, the arm holds, no joint has a position, and `resume` is refused as `ring_changed`. Frames that met the right number of joints, or were turned back at one and the same link, never make it read so. That a gain or a loss makes it read so is only tested.
 - The arm also holds if a joint says that it has stopped by itself, doesn't follow its order or isn't aligned. Apart from a path that's late or strayed from, no cycle starts a hold for any other cause. Which joint and fault a hold names is only tested.
 - After a plain move's release, the arm is `ready` again just when every joint has said that it started, unless it holds.
 - A joint counts as aligned only if its clock, as last measured, was within the tolerance in the settings. That the measurement is right, and that a good clock comes to count as aligned, are only tested.

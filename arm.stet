@@ -71,7 +71,8 @@ pub Refusal is Shown {
       :bad_waypoint(index, flaw) => "at waypoint {index}, {flaw}"
       :no_such_joint => "there's no such joint"
       :empty_range => "the range is empty"
-      :conflicts_with_command => "a move or a leg that's still to be sent, or has started and isn't over, would break those limits"
+      :conflicts_with_command =>
+        "a move or a leg that's unsent, or has started and isn't over, would break those limits"
       :ring_changed => "the ring has changed, so only a new driver can use it"
     }
   }
@@ -156,13 +157,13 @@ pub type Arm {
   claim if @aim is :nothing { not @is_on_move }
   claim every method except [update] { @state is :holding(_) or @has_same_move(old self) }
 
-  // No command that's still to be sent is out of range, and no such leg is too fast.
+  // No command that's still to be sent is out of range.
   claim @path.joints == @statuses.size
   claim if @state is :staging(_) | :released(_, _) {
     every joint, target in @targets { @limits[joint].low <= target <= @limits[joint].high }
   }
 
-  // Nor is the leg that's running, which is the one before any that's going out.
+  // No leg is out of range or too fast, from the one that's running on.
   claim if @aim is :path {
     @path.keeps_to(
       @limits,

@@ -38,7 +38,6 @@ pub fn times_turned(edit bytes: [u8], visits: [Visit]) -> Int {
 
   var turns = 0, last_side: End? = none
   for visit in visits {
-    invariant 0 <= turns <= 1
     invariant if last_side is some(side) {
       frame.read_header(bytes) is some(sent)
         and if side == sent.origin { turns == 0 } else { frame.returns(bytes) > 0 }

@@ -22,8 +22,8 @@ type Interval = Int where -(1 << 60) < it < 1 << 60
 // A clock that hasn't been measured for this many periods is no longer trusted.
 const max_unmeasured_periods = 9
 
-// A link's delay as last measured. One that has been broken or cut off since `is_in_doubt`, as its
-// cable may have been replaced by one of another length.
+// A link's delay as last measured. It's in doubt if the link has been broken or cut off since, as
+// the cable may have been replaced by one of another length.
 data Link { delay: Delay? = none, is_in_doubt: Bool = false }
 
 pub type Timing {

@@ -111,7 +111,7 @@ test "once the ring has gained a joint, cutting one off doesn't let the arm move
   for link in [2, 3] { rig.ring.break_link(link) }
   rig.run(20)
 
-  expect rig.driver.wiring is :wrong_count
+  expect rig.driver.wiring is :wrong_count and rig.driver.state() == :holding(:unreachable(0))
   rig.expect_no_positions()
   expect rig.driver.resume() fails :ring_changed
   expect rig.driver.move_to([500, 50_000, 700]) fails :holding
