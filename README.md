@@ -78,6 +78,8 @@ A move or a leg is *over* once every joint has reported starting the next, or th
 
 **Start a new driver after you add, remove or reorder joints.** Joints are known only by their place in the ring. Once the wiring has read `wrong_count`, it stays so for that driver, whatever the cables do: the arm holds, no joint has a position, and a resume is refused. But the count can't show joints that change places, or a gain that a cut hides at once. The driver doesn't notice those, and joints would get each other's targets and limits.
 
+Two cables that change between one cycle's two frames may also read as `wrong_count`, and then take a new driver. If one is mended and another that's nearer end a breaks, the frames meet too many joints, just as in a broken ring that has gained one.
+
 For hardware, provide the `Bus` port yourself: a clock, and a call that sends a frame and polls for its return, with a timestamp for each. joint.stet is what a joint's firmware runs, and frame.stet has the format. The firmware has to drive its motor to `goal_at(now)`, between frames too, since `goal` is only where a leg ends. At a broken cable it hands the frame to `pass` again, and drops it if that returns false, as it does at the frame's second break.
 
 `stet run demo/main.stet` takes seven joints through a break, a second break and a repair.
