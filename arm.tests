@@ -10,7 +10,7 @@ test "all joints start at the released instant, with any one cable broken or non
   expect rig.driver.state() == :staging(1)
   rig.run()
   :released(1, start) = rig.driver.state() else panic("it wasn't released")
-  expect start == 19_000_000
+  expect start == rig.start_time()
 
   rig.run(8)
   expect rig.driver.state() is :ready and rig.starts() == [1, 1, 1]
@@ -28,10 +28,10 @@ test "a movement starts seven periods after its release, whatever the period" {
   var rig = Rig.ready(3, settings: Settings { period_ns })
   _ = rig.driver.move_to([1, 2, 3])
   rig.run(2)
-  expect rig.driver.state() == :released(1, 19 * period_ns)
+  expect rig.driver.state() == :released(1, rig.start_time())
   rig.run(8)
   for node in rig.ring.nodes {
-    expect node.started_at is some(at) and (at - 19 * period_ns).abs() <= 50
+    expect node.started_at is some(at) and (at - rig.start_time()).abs() <= 50
   }
 }
 
@@ -62,7 +62,7 @@ test "a cable that snaps under a frame doesn't stop a command" {
   var rig = Rig.ready(3)
   _ = rig.driver.move_to([1, 2, 3])
   rig.run(each(0, 1, 8))
-  rig.ring.break_link(each(0..=3), after: 1_000_000 - rig.ring.time % 1_000_000 + 400 * each(0..14))
+  rig.ring.break_link(each(0..=3), after: rig.time_to_tick() + 400 * each(0..14))
   rig.run(12)
   expect rig.driver.state() is :ready and rig.positions() == [1, 2, 3] and rig.starts() == [1, 1, 1]
 }
@@ -151,10 +151,8 @@ test "a new driver stops the arm, and goes on from the joints' command numbers" 
   _ = first.driver.move_to([90_000, 90_000])
   first.run(10)
 
-  var rig = Rig.new(first.ring)
-  expect rig.ring.nodes.all(node => node.controller.goal is none)
-  rig.run(10)
-  rig.driver.resume()
+  expect Rig.new(first.ring).ring.nodes.all(node => node.controller.goal is none)
+  var rig = Rig.ready_on(first.ring)
   expect rig.driver.move_to([5, 6]) == 2
 }
 
@@ -247,7 +245,7 @@ test "the largest ring moves together, whole or broken" {
   rig.run(10)
   expect rig.positions() == targets
   for node in rig.ring.nodes {
-    expect node.starts == 1 and node.started_at is some(at) and (at - 19_000_000).abs() <= 100
+    expect node.starts == 1 and node.started_at is some(at) and (at - rig.start_time()).abs() <= 100
   }
 }
 

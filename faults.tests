@@ -55,7 +55,7 @@ fn Rig.disturb(edit self, edit rng: random.Rng) {
   link = rng.below(joints + 1)
   match rng.below(80) {
     0 | 1 => @ring.break_link(link)
-    2 | 3 => @ring.break_link(link, after: @period - @ring.time % @period + rng.below(8000))
+    2 | 3 => @ring.break_link(link, after: @time_to_tick() + rng.below(8000))
     4..=9 => @ring.garble(link, End.all[rng.below(2)], frames: rng.between(1, 4))
     10..=16 => @mend_all()
     17 => @ring.restart_joint(rng.below(joints))
@@ -79,7 +79,7 @@ fn run_with_faults(seed: Int, cycles: Size) -> Int {
     rig.ring.wait_for_tick(rig.period)
     witness.look_at(rig)
     was_holding = rig.driver.state() is :holding(_)
-    with Bus = edit rig.ring { rig.driver.cycle() }
+    rig.cycle()
     witness.look_at(rig)
 
     if rig.driver.wiring is :severed(_, _) { expect rig.driver.state() is :holding(_) }
@@ -114,7 +114,7 @@ fn Rig.jiggle(edit self, link: Size, edit rng: random.Rng) {
   if rng.below(2) == 0 { @ring.garble(link, End.all[rng.below(2)], frames: 1000) }
   match rng.below(4) {
     0 => @ring.break_link(link)
-    1 => @ring.break_link(link, after: @period - @ring.time % @period + rng.below(8000))
+    1 => @ring.break_link(link, after: @time_to_tick() + rng.below(8000))
     else => {}
   }
 }
@@ -207,7 +207,7 @@ fn follow_with_faults(seed: Int, cycles: Size) -> Int {
       itinerary = Itinerary { first_number: rig.driver.follow(waypoints), origin, waypoints }
     }
 
-    rig.ring.wait(rng.below(rig.period - rig.ring.time % rig.period))
+    rig.ring.wait(rng.below(rig.time_to_tick()))
     itinerary.judge(rig)
     was_following = rig.driver.state() is :following
     rig.run()

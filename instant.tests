@@ -4,17 +4,17 @@
 import random
 import ./frame { End }
 import ./jointring { Bus, Settings, Waypoint }
-import ./rig { Rig }
+import ./rig { Rig, periods_to_start }
 import ./simulation { Crystal, Ring }
 
 const period = 1_000_000
 
-// A movement is due at 19 ms, and the cycle that's `periods_left` before then has just ended. With
-// 8 left it's staged, and with 7 it has been released.
+// A movement is due, and the cycle that's `periods_left` before its instant has just ended. With 8
+// left it's staged, and with 7 it has been released.
 fn rig_with(periods_left: Size, seed: Int = 0) -> Rig {
   var rig = Rig.ready(3, seed)
   _ = rig.driver.move_to([90_000, 90_000, 90_000])
-  rig.run(9 - periods_left)
+  rig.run_through(-periods_left)
   rig
 }
 
@@ -49,8 +49,8 @@ fn suffer(edit rig: Rig, fault: Fault) {
     :hold => rig.driver.hold()
     :hold_in_an_early_cycle => {
       rig.driver.hold()
-      rig.ring.wait(period - rig.ring.time % period - 1000)
-      with Bus = edit rig.ring { rig.driver.cycle() }
+      rig.ring.wait(rig.time_to_tick() - 1000)
+      rig.cycle()
       rig.ring.wait(10_000)
     }
     :hold_that_one_joint_misses => {
@@ -146,7 +146,7 @@ test "whatever is lost, an early fault starts no joint, and a late one is soon s
 // none if no joint does. Unless it `is_measured`, its clock isn't for as long as the driver allows.
 fn early_start(ppm: Int, periods_left: Size, is_measured: Bool, command_cycle: Size = 40) -> Int? {
   var rig = Rig.new(Ring.new([Crystal {}, Crystal {}, Crystal {}], [900, 900, 900, 900]))
-  instant = command_cycle + 9
+  instant = command_cycle + periods_to_start
   for cycle in 1..=instant + 2 {
     rig.run()
     if cycle == 8 { rig.driver.resume() }
@@ -199,25 +199,21 @@ test "a larger jump shifts a start by up to 4 periods' worth, or 12 if it isn't 
 test "a change of delay that the driver can't see shifts a start by up to a quarter more" {
   var worst = 0
   for periods_before in 0..20 {
-    var rig = Rig.new(Ring.new([Crystal {}], [900, 900]))
-    rig.run(30)
-    rig.driver.resume()
+    var rig = Rig.ready_on(Ring.new([Crystal {}], [900, 900]), cycles: 30)
     rig.ring.garble(1, :a, frames: 100)
     rig.ring.mend_link(0, 900 + 480)
     rig.run(periods_before)
     _ = rig.driver.move_to([1])
     rig.run(10)
     started_at = rig.ring.nodes[0].started_at else panic("it didn't start")
-    worst = max(worst, (started_at - (39 + periods_before) * period).abs())
+    worst = max(worst, (started_at - rig.start_time(periods_before)).abs())
   }
 
   expect 500 < worst <= 480 * 5 / 4
 }
 
 test "small changes of delay that cancel out are never seen while one direction is lost" {
-  var rig = Rig.new(Ring.new([Crystal {}, Crystal {}], [500, 20_000, 500]))
-  rig.run(30)
-  rig.driver.resume()
+  var rig = Rig.ready_on(Ring.new([Crystal {}, Crystal {}], [500, 20_000, 500]), cycles: 30)
   is_lost = each(false, true)
   if is_lost { rig.ring.garble(2, :a, frames: 1000) }
   for step in 1..=100 {
@@ -229,13 +225,12 @@ test "small changes of delay that cancel out are never seen while one direction 
   _ = rig.driver.move_to([1, 2])
   rig.run(10)
   expect rig.ring.nodes.map(node => node.started_at)
-    == [139 * period + if is_lost { 5193 } else { 0 }, 139 * period]
+    == [rig.start_time(100) + if is_lost { 5193 } else { 0 }, rig.start_time(100)]
 }
 
 test "a broken cable that comes back one way, with any delay, shifts no start" {
-  var rig = Rig.new(Ring.new([Crystal {}, Crystal {}, Crystal {}], [900, 900, 900, 900]))
-  rig.run(30)
-  rig.driver.resume()
+  ring = Ring.new([Crystal {}, Crystal {}, Crystal {}], [900, 900, 900, 900])
+  var rig = Rig.ready_on(ring, cycles: 30)
   link = each(0..=3)
   rig.ring.break_link(link)
   rig.run()
@@ -248,8 +243,8 @@ test "a broken cable that comes back one way, with any delay, shifts no start" {
 // The driver's last cycle comes 4 µs before its tick, with `periods_left` before the instant.
 fn starts_if_the_driver_dies(periods_left: Size) -> List<Size> {
   var rig = rig_with(periods_left + 1)
-  rig.ring.wait(period - rig.ring.time % period - 4000)
-  with Bus = edit rig.ring { rig.driver.cycle() }
+  rig.ring.wait(rig.time_to_tick() - 4000)
+  rig.cycle()
   rig.ring.wait(10 * period)
   expect rig.phases() == [:tripped, :tripped, :tripped]
   rig.starts()
@@ -265,10 +260,7 @@ test starts_if_the_driver_dies {
 fn rig_with_a_dead_joint(joints: Size, dead: Size, seed: Int) -> Rig {
   var ring = Ring.typical(joints + 1, seed)
   for link in [dead, dead + 1] { ring.break_link(link) }
-  var rig = Rig.new(ring, Settings { joints })
-  rig.run(10)
-  rig.driver.resume()
-  rig
+  Rig.ready_on(ring, Settings { joints })
 }
 
 test "a joint that comes to life after a release doesn't set another one off" {
@@ -289,7 +281,7 @@ test "wherever and whenever the ring grows, a joint starts on time with its own 
     dead = rng.below(4)
     var rig = rig_with_a_dead_joint(3, dead, seed)
     _ = rig.driver.move_to([1, 2, 3])
-    rig.run(9 - periods_left)
+    rig.run_through(-periods_left)
     for link in [dead, dead + 1] { rig.ring.mend_link(link) }
     rig.run_with_losses(12, edit rng)
 
@@ -297,7 +289,7 @@ test "wherever and whenever the ring grows, a joint starts on time with its own 
     if periods_left > 5 { expect rig.starts() == [0, 0, 0, 0] }
     for joint in 0..3 {
       node = rig.ring.nodes[if joint < dead { joint } else { joint + 1 }]
-      if node.started_at is some(at) { expect (at - 19 * period).abs() <= 100 }
+      if node.started_at is some(at) { expect (at - rig.start_time()).abs() <= 100 }
       if node.controller.accepted.number > 0 { expect node.controller.accepted.target == joint + 1 }
     }
   }
@@ -320,7 +312,7 @@ test "a joint that restarts while its clock can't be measured isn't left behind"
 
 // Upsets the ring before a cycle. Only one direction is ever lost.
 fn Rig.upset(edit self, lost: End, edit rng: random.Rng) {
-  @ring.wait(rng.below(period - @ring.time % period))
+  @ring.wait(rng.below(@time_to_tick()))
   if rng.below(3) == 0 { @ring.restart_joint(rng.below(3)) }
   if rng.below(3) == 0 {
     @ring.break_link(rng.below(4))
@@ -384,8 +376,8 @@ test "while one direction is lost, a clock isn't aligned anew on delays that are
     rig.ring.mend_link(1, 500)
   } else {
     // The second restart passes for a drift, which skews the delays on each side of the joint.
-    for wait in [990_000, 200_000] {
-      rig.ring.wait(wait - rig.ring.time % period)
+    for before_tick in [10_000, 800_000] {
+      rig.ring.wait(rig.time_to_tick() - before_tick)
       rig.ring.restart_joint(1)
       rig.run()
     }

@@ -26,7 +26,7 @@ fn rig_on(waypoints: [Waypoint], seed: Int = 0, settings: Settings = Settings {}
 fn Rig.expect_started(self, commands: Size, at: Int) {
   for node in @ring.nodes {
     expect node.starts == commands and node.started_command == commands
-    expect node.started_at is some(time) and (time - (@first_start + at) * @period).abs() <= 100
+    expect node.started_at is some(time) and (time - @start_time(at)).abs() <= 100
   }
 }
 
@@ -88,7 +88,7 @@ test "a path goes on if any cable snaps in any cycle, under either frame or betw
     for cycle in 1..=91 {
       for into_cycle in 0..6000 by 400 {
         var rig = Rig.ready(3)
-        rig.ring.break_link(link, after: (10 + cycle) * period + into_cycle - rig.ring.time)
+        rig.ring.break_link(link, after: rig.time_to_tick() + (cycle - 1) * period + into_cycle)
         rig.first_start = start_of_a_plain_move(rig.ring)
         _ = rig.driver.follow(three_legs)
         rig.expect_three_legs()
@@ -132,9 +132,7 @@ test "a path ends on time though the two halves of the ring never answer in the 
 
 test "a long leg goes by the driver's time, and not by each joint's crystal" {
   crystals = [Crystal { drift_ppb: 100_000 }, Crystal { drift_ppb: -100_000 }]
-  var rig = Rig.new(Ring.new(crystals, [500, 600, 700], jitter: 4))
-  rig.run(10)
-  rig.driver.resume()
+  var rig = Rig.ready_on(Ring.new(crystals, [500, 600, 700], jitter: 4))
   _ = rig.driver.follow([Waypoint { targets: [6_000_000, 6_000_000], periods: 60_000 }])
   rig.run_to(30_000.0)
   rig.expect_near([3_000_000, 3_000_000])
@@ -224,9 +222,7 @@ test "a joint is judged at the moment of its report, however late in the cycle t
   // A frame takes 400 µs to get round, in which a joint moves 400 counts.
   var ring = Ring.typical(3)
   for link in 0..=3 { ring.mend_link(link, 100_000) }
-  var rig = Rig.new(ring, Settings { allowance: 2 })
-  rig.run(10)
-  rig.driver.resume()
+  var rig = Rig.ready_on(ring, Settings { allowance: 2 })
   if each(false, true) { rig.ring.break_link(each(1, 2)) }
   _ = rig.driver.follow([
     Waypoint { targets: [20_000, -20_000, 7], periods: 20 },
@@ -313,8 +309,8 @@ test "a leg counts as started once every joint has said so, even as the arm hold
 
 // Runs a cycle that many nanoseconds after the first leg's start.
 fn Rig.cycle_at(edit self, time: Int) {
-  @ring.wait(@first_start * @period + time - @ring.time)
-  with Bus = edit @ring { @driver.cycle() }
+  @ring.wait(@start_time() + time - @ring.time)
+  @cycle()
 }
 
 test "a leg is released up to seven periods ahead, and after that the path has run late" {

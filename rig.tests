@@ -4,6 +4,13 @@ import ./frame { Phase }
 import ./jointring { Bus, Driver, Settings }
 import ./simulation { Ring }
 
+// Clocks are aligned after eight cycles, so a rig can resume after this many.
+const settling_cycles = 10
+
+// A command is staged in the next cycle, is released in the one after, and starts seven periods
+// later.
+pub const periods_to_start = 2 + 7
+
 pub data Rig {
   ring: Ring,
   driver: Driver,
@@ -11,7 +18,7 @@ pub data Rig {
 
   // When the first command starts, in periods, if it's given once the rig is ready and isn't
   // delayed.
-  first_start: Int = 19,
+  first_start: Int = settling_cycles + periods_to_start,
 }
 
 pub fn Rig.new(take ring: Ring, settings: Settings = Settings {}) -> Rig {
@@ -19,27 +26,50 @@ pub fn Rig.new(take ring: Ring, settings: Settings = Settings {}) -> Rig {
   Rig { ring, driver, period: settings.period_ns }
 }
 
+// A rig on that ring, whose clocks have settled for that many cycles, and whose arm is ready to
+// move.
+pub fn Rig.ready_on(
+  take ring: Ring,
+  settings: Settings = Settings {},
+  cycles: Size = settling_cycles,
+) -> Rig {
+  var rig = Rig.new(ring, settings)
+  rig.run(cycles)
+  rig.driver.resume()
+  rig.first_start = rig.ring.time / rig.period + periods_to_start
+  rig
+}
+
+// The same on a typical ring.
+pub fn Rig.ready(joints: Size, seed: Int = 0, settings: Settings = Settings {}) -> Rig {
+  Rig.ready_on(Ring.typical(joints, seed), settings)
+}
+
+// The true time of the first command's start, or of that many periods after it.
+pub fn Rig.start_time(self, periods_later: Int = 0) -> Int {
+  (@first_start + periods_later) * @period
+}
+
+pub fn Rig.time_to_tick(self) -> Size { @period - @ring.time % @period }
+
+// Runs a cycle at once, whether or not one is due.
+pub fn Rig.cycle(edit self) {
+  with Bus = edit @ring { @driver.cycle() }
+}
+
 // Runs a cycle on each of the next ticks.
 pub fn Rig.run(edit self, cycles: Size = 1) {
   for _ in 0..cycles {
     @ring.wait_for_tick(@period)
-    with Bus = edit @ring { @driver.cycle() }
+    @cycle()
   }
-}
-
-// A rig whose clocks have settled, and whose arm is ready to move.
-pub fn Rig.ready(joints: Size, seed: Int = 0, settings: Settings = Settings {}) -> Rig {
-  var rig = Rig.new(Ring.typical(joints, seed), settings)
-  rig.run(10)
-  rig.driver.resume()
-  rig
 }
 
 // Runs until that many periods after the first command's start. It stops a nanosecond short, so
 // that a cycle that's due just then is still to come.
 pub fn Rig.run_to(edit self, periods: F64) {
   time = ((F64(@first_start) + periods) * F64(@period)).round().to_int() else panic("too far")
-  while @ring.time - @ring.time % @period + @period < time { @run() }
+  while @ring.time + @time_to_tick() < time { @run() }
   @ring.wait(time - 1 - @ring.time)
 }
 

@@ -90,10 +90,7 @@ test "a sample is trusted up to the tolerance in the settings, and no further" {
 
 // Its clocks have settled and don't drift, and its arm is ready.
 fn quiet_rig(settings: Settings) -> Rig {
-  var rig = Rig.new(Ring.new([Crystal {}, Crystal {}], [500, 500, 500]), settings)
-  rig.run(20)
-  rig.driver.resume()
-  rig
+  Rig.ready_on(Ring.new([Crystal {}, Crystal {}], [500, 500, 500]), settings, cycles: 20)
 }
 
 test "the arm holds when a clock leaves the tolerance in the settings" {
@@ -161,7 +158,7 @@ test "clocks stay aligned though a cable breaks between the two frames of every 
     rig.ring.mend_link(link)
 
     // End a's frame takes 1,500 ns, and is just past the link when it breaks.
-    rig.ring.break_link(link, after: 1_000_000 - rig.ring.time % 1_000_000 + 500 * (link + 1) + 1)
+    rig.ring.break_link(link, after: rig.time_to_tick() + 500 * (link + 1) + 1)
     rig.run()
     expect rig.driver.wiring is :unknown
     rig.expect_aligned(within: 0)

@@ -103,9 +103,7 @@ test "once the ring has gained a joint, cutting one off doesn't let the arm move
   var ring = Ring.typical(4)
   for link in [0, 1] { ring.break_link(link) }
   limits: List<Limits> = [Limits { low: -1000, high: 1000 }, Limits {}, Limits {}]
-  var rig = Rig.new(ring, Settings { joints: 3, limits })
-  rig.run(20)
-  rig.driver.resume()
+  var rig = Rig.ready_on(ring, Settings { joints: 3, limits }, cycles: 20)
   for link in [0, 1] { rig.ring.mend_link(link) }
   rig.run(20)
   for link in [2, 3] { rig.ring.break_link(link) }
@@ -122,10 +120,8 @@ test "once the ring has gained a joint, cutting one off doesn't let the arm move
   rig.run(20)
   expect rig.driver.resume() fails :ring_changed
 
-  var fresh = Rig.new(rig.ring)
+  var fresh = Rig.ready_on(rig.ring, cycles: 20)
   expect fresh.driver.joint_count == 4
-  fresh.run(20)
-  fresh.driver.resume()
   _ = fresh.driver.move_to([1, 2, 3, 4])
   fresh.run(12)
   expect fresh.positions() == [1, 2, 3, 4]
@@ -156,9 +152,9 @@ fn miscounted_rig(edit rng: random.Rng) -> Rig {
   var ring = Ring.typical(nodes, seed: rng.below(1_000_000))
   ring.break_link(hidden)
   if has_gained { ring.break_link(hidden + 1) }
-  var rig = Rig.new(ring, Settings { joints: if has_gained { nodes - 1 } else { nodes + 1 } })
+  if has_gained { return Rig.ready_on(ring, Settings { joints: nodes - 1 }) }
+  var rig = Rig.new(ring, Settings { joints: nodes + 1 })
   rig.run(10)
-  if has_gained { rig.driver.resume() }
   rig
 }
 
