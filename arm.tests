@@ -286,3 +286,33 @@ test "after a hold any answer counts as arrival, but a missed cycle doesn't" {
   rig.run()
   expect rig.driver.state() is :ready and not rig.driver.has_arrived()
 }
+
+fn Rig.reason_for_hold(self) -> Text {
+  :holding(reason) = @driver.state() else panic("it isn't holding")
+  "{reason}"
+}
+
+test "a hold keeps its first reason until a resume" {
+  var rig = Rig.ready_on(Ring.typical(3), cycles: 20)
+  _ = rig.driver.follow([Waypoint { targets: [50_000, 0, 0], periods: 100 }])
+  rig.run(19)
+  rig.ring.jam_motor(0)
+  rig.run()
+  expect rig.driver.state() == :holding(:strayed(0))
+  expect rig.reason_for_hold() == "joint 0 strayed from the path"
+
+  rig.driver.hold()
+  expect rig.driver.state() == :holding(:strayed(0))
+  rig.ring.restart_joint(1)
+  rig.run()
+  expect rig.driver.state() == :holding(:strayed(0))
+  for link in [1, 2] { rig.ring.break_link(link) }
+  rig.run()
+  expect rig.driver.state() == :holding(:strayed(0))
+
+  for link in [1, 2] { rig.ring.mend_link(link) }
+  rig.run(20)
+  rig.driver.resume()
+  rig.driver.hold()
+  expect rig.reason_for_hold() == "a hold was requested"
+}

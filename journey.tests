@@ -431,3 +431,18 @@ test "a joint that's on its way back in may be given a range that it's still out
   rig.run_through(41)
   expect rig.driver.has_arrived() and rig.positions() == [0, 0, 0]
 }
+
+test "a path begins at the last one's final waypoint, even for a joint that didn't get there" {
+  var rig = Rig.ready_on(Ring.typical(3), cycles: 20)
+  rig.ring.jam_motor(2)
+  _ = rig.driver.follow([Waypoint { targets: [0, 0, 80], periods: 20 }])
+  rig.run(40)
+  expect rig.driver.has_arrived() and rig.driver.position(2) == 0
+
+  too_far = [Waypoint { targets: [0, 0, -19_921], periods: 20 }]
+  expect rig.driver.follow(too_far) fails :bad_waypoint(0, :too_fast(2))
+  rig.ring.free_motor(2)
+  _ = rig.driver.follow([Waypoint { targets: [0, 0, 20_080], periods: 20 }])
+  rig.run(40)
+  expect rig.driver.has_arrived() and rig.positions() == [0, 0, 20_080]
+}

@@ -321,3 +321,37 @@ test "a plain move is over once a path has started, or a hold has come between" 
 }
 
 expect "{jointring.Refusal.conflicts_with_command}".contains("has started and isn't over")
+
+test "of several causes for refusing a move or a path, the first is named" {
+  limits: List<Limits> = [Limits {}, Limits {}, Limits { low: -1000, high: 1000 }]
+  var rig = Rig.ready_on(Ring.typical(3), Settings { limits }, cycles: 20)
+  rig.driver.hold()
+  expect rig.driver.move_to([0, 0]) fails :wrong_target_count
+  expect rig.driver.move_to([0, 0, 1001]) fails :holding
+  expect rig.driver.follow([]) fails :holding
+
+  rig.run()
+  rig.driver.resume()
+  _ = rig.driver.move_to([50_000, 0, 0])
+  expect rig.driver.move_to([0, 0, 1001]) fails :busy
+  expect rig.driver.follow([]) fails :busy
+  rig.run(12)
+  expect rig.driver.follow([]) fails :not_arrived
+
+  rig.run(50)
+  expect rig.driver.has_arrived()
+  expect rig.driver.follow([to([0, 0], 19)]) fails :bad_waypoint(0, :wrong_target_count)
+  expect rig.driver.follow([to([0, 0, 1001], 19)]) fails :bad_waypoint(0, :bad_time)
+}
+
+test "a joint whose top speed is 0 can stand still on a path, and can make a plain move" {
+  var rig = Rig.ready_on(Ring.typical(3), cycles: 20)
+  rig.driver.set_limits(1, Limits { top_speed: 0 })
+  expect rig.driver.follow([to([2000, 1, 0])]) fails :bad_waypoint(0, :too_fast(1))
+  _ = rig.driver.follow([to([2000, 0, 0])])
+  rig.run(40)
+  expect rig.driver.has_arrived() and rig.positions() == [2000, 0, 0]
+  _ = rig.driver.move_to([2000, 500, 0])
+  rig.run(12)
+  expect rig.driver.has_arrived() and rig.positions() == [2000, 500, 0]
+}

@@ -193,3 +193,22 @@ test "no sample can overflow a tracker" (samples: List<(Time, Offset)>, settings
     expect tracker.steering.time == time
   }
 }
+
+test "a link that was never measured holds the arm if it comes back one way" {
+  var ring = Ring.typical(3)
+  ring.break_link(1)
+  var rig = Rig.ready_on(ring, Settings { joints: 3 }, cycles: 20)
+  rig.ring.mend_link(1)
+  rig.ring.garble(1, :a, frames: 1000)
+  rig.run(9)
+  expect rig.driver.state() is :ready
+  rig.run()
+  expect rig.driver.state() == :holding(:misaligned(0))
+  rig.run(100)
+  expect rig.driver.resume() fails :misaligned(0)
+
+  rig.ring.mend_link(1)
+  rig.run()
+  rig.driver.resume()
+  expect rig.driver.state() is :ready
+}

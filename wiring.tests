@@ -1,5 +1,5 @@
 import random
-import ./jointring { Bus, Driver, Limits, Settings }
+import ./jointring { Bus, Driver, Limits, Settings, Waypoint }
 import ./rig { Rig }
 import ./simulation { Ring }
 
@@ -287,4 +287,89 @@ test "a ring isn't started if its two ends count differently" {
   var ring = Ring.typical(4)
   adapter = Miscounting { end: each(frame.End.all), hops: each(u8(3), 5), returns: 0 }
   with Bus = edit ring, Bus = adapter { expect Driver.start() fails :no_answer }
+}
+
+test "a wrong count drops a path, and keeps the last leg that was started" {
+  var ring = Ring.typical(4)
+  for link in [0, 1] { ring.break_link(link) }
+  var rig = Rig.ready_on(ring, Settings { joints: 3 }, cycles: 20)
+  path = [
+    Waypoint { targets: [1000, 1000, 1000], periods: 20 },
+    Waypoint { targets: [0, 0, 0], periods: 100 },
+  ]
+
+  _ = rig.driver.follow(path)
+  rig.run(39)
+  for link in [0, 1] { rig.ring.mend_link(link) }
+  rig.run()
+  expect rig.driver.wiring is :wrong_count and rig.driver.state() == :holding(:unreachable(0))
+  expect rig.driver.last_leg_started() == 1
+
+  rig.driver.set_limits(0, Limits { low: 5, high: 5 })
+  expect rig.driver.limits(0) == Limits { low: 5, high: 5 }
+  expect rig.driver.follow(path) fails :holding
+}
+
+// Mends one cable and breaks another, just before end b's frame.
+type Repairer { ring: Ring, mends: Size, breaks: Size }
+
+Repairer is Bus {
+  fn now(self) -> frame.Time { @ring.time }
+
+  fn exchange(edit self, end: frame.End, edit bytes: [u8]) -> Bus.exchange {
+    if end is :b {
+      @ring.mend_link(@mends)
+      @ring.break_link(@breaks)
+    }
+
+    with Bus = edit @ring { Bus.exchange(end, edit bytes) }
+  }
+}
+
+// A link was broken for five cycles, and between the two frames of the next, the break moved.
+fn rig_with_a_moved_break(from: Size, to: Size) -> Rig {
+  var rig = Rig.ready_on(Ring.typical(3), cycles: 20)
+  rig.ring.break_link(from)
+  rig.run(5)
+  rig.ring.wait_for_tick(rig.period)
+  var repairer = Repairer { ring: rig.ring, mends: from, breaks: to }
+  with Bus = edit repairer { rig.driver.cycle() }
+  rig.ring = repairer.ring
+  rig
+}
+
+test "a break that moves toward end a between a cycle's frames reads as a wrong count" {
+  var rig = rig_with_a_moved_break(from: 2, to: 1)
+  expect rig.driver.wiring is :wrong_count
+  rig.run(20)
+  expect rig.driver.wiring is :wrong_count
+  expect rig.driver.resume() fails :ring_changed
+}
+
+test "a break that moves toward end b between a cycle's frames only holds the arm" {
+  var rig = rig_with_a_moved_break(from: 1, to: 2)
+  expect rig.driver.wiring == :severed(1, 2) and rig.driver.state() is :holding(_)
+  rig.run(20)
+  expect rig.driver.wiring == :broken(2)
+  rig.driver.resume()
+  expect rig.driver.state() is :ready
+}
+
+test "a cable that garbles frames both ways holds the arm, and is only located once it breaks" {
+  var rig = Rig.ready_on(Ring.typical(3), cycles: 20)
+  for toward in frame.End.all { rig.ring.garble(2, toward, frames: 1000) }
+  rig.run()
+  expect rig.driver.state() is :ready and rig.driver.wiring is :unknown
+  rig.expect_no_positions()
+  rig.run()
+  expect rig.driver.state() == :holding(:unreachable(0))
+
+  rig.run(20)
+  rig.ring.break_link(2)
+  rig.run()
+  expect rig.driver.wiring == :broken(2)
+  rig.driver.resume()
+  _ = rig.driver.move_to([1, 2, 3])
+  rig.run(12)
+  expect rig.driver.has_arrived() and rig.positions() == [1, 2, 3]
 }
