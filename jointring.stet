@@ -4,11 +4,14 @@
 
 pub module
 
-import ./arm { Arm, News }
+import ./arm { Arm }
 import ./frame { JointCount, Report, Setpoint }
 import ./lane { Lane }
 import ./limits
 import ./path
+import ./refusal
+import ./state
+import ./status { News, reflects }
 import ./timing { Timing }
 import ./wiring
 
@@ -26,13 +29,13 @@ const watchdog_periods = 3
 const lead_periods = 2 * watchdog_periods + 1
 
 pub type End = frame.End
-pub type Flaw = arm.Flaw
+pub type Flaw = refusal.Flaw
 pub type Limits = limits.Limits
 pub type Period = frame.Period
 pub type Position = frame.Position
-pub type Reason = arm.Reason
-pub type Refusal = arm.Refusal
-pub type State = arm.State
+pub type Reason = state.Reason
+pub type Refusal = refusal.Refusal
+pub type State = state.State
 pub type Time = frame.Time
 pub type Waypoint = path.Waypoint
 pub type Wiring = wiring.Wiring
@@ -252,7 +255,7 @@ pub fn Driver.cycle(edit self) uses Bus {
   // What the driver believes of each joint comes from that joint's slot in the frames.
   claim every joint in 0..@joint_count {
     @news[joint].report == answer(@wiring, @from_a, @from_b, joint)
-      and arm.reflects(
+      and reflects(
         @arm.statuses[joint],
         (old @arm.statuses)[joint],
         @news[joint],

@@ -1,0 +1,36 @@
+// What callers are told that the arm is doing, and why it holds.
+
+import ./frame { StartTime }
+
+must not panic
+
+// A u64 is a command number. A released command starts at the given time on the driver's clock,
+// and the arm is `ready` again once every joint has reported that it started. If the command was a
+// leg, the arm is `following` its path instead. Callers see that state for the whole of a path.
+pub type State = holding(Reason) | ready | staging(u64) | released(u64, StartTime) | following
+
+// The first cause of a hold. A Size is the joint at fault.
+pub type Reason =
+  | starting
+  | requested
+  | unreachable(Size)
+  | tripped(Size)
+  | out_of_step(Size)
+  | misaligned(Size)
+  | strayed(Size)
+  | late
+
+pub Reason is Shown {
+  fn text(self) -> Text {
+    match self {
+      :starting => "the driver has just started"
+      :requested => "a hold was requested"
+      :unreachable(joint) => "joint {joint} is unreachable"
+      :tripped(joint) => "joint {joint} stopped by itself"
+      :out_of_step(joint) => "joint {joint} didn't follow its order"
+      :misaligned(joint) => "joint {joint}'s clock isn't aligned"
+      :strayed(joint) => "joint {joint} strayed from the path"
+      :late => "the path ran late"
+    }
+  }
+}
