@@ -170,7 +170,7 @@ test "a joint that confirms another number holds the arm" {
   arm.resume()
   expect arm.move_to([1, 2]) == 5
   arm.update([answer(:staged, 5), answer(:staged, each(u64(4), 6))], false)
-  expect arm.state == :holding(:out_of_step(1)) and arm.next_order(0) is :hold
+  expect arm.state() == :holding(:out_of_step(1)) and arm.next_order(0) is :hold
 }
 
 // Command 1 has been released to two joints.
@@ -187,16 +187,16 @@ fn released_arm() -> Arm {
 test "the arm isn't ready until the last joint has said that it started" {
   var arm = released_arm()
   arm.update([answer(:started, 1), each(answer(:released, 1), News { is_aligned: true })], false)
-  expect arm.state == :released(1, 900)
+  expect arm.state() == :released(1, 900)
   arm.update([answer(:started, 1), answer(:started, 1)], false)
-  expect arm.state is :ready
+  expect arm.state() is :ready
 }
 
 test "a joint that doesn't follow a release holds the arm" {
   var arm = released_arm()
   wrong = each(answer(:staged, 1), answer(:holding, 1), answer(:released, 0), answer(:started, 2))
   arm.update([answer(:released, 1), wrong], false)
-  expect arm.state == :holding(:out_of_step(1))
+  expect arm.state() == :holding(:out_of_step(1))
 }
 
 test "the number of a command that no joint heard isn't used again" {
@@ -234,7 +234,7 @@ test "a path runs late if a joint never says that it started the leg before" {
   expect arm.next_order(900) == :release(1, 900)
   arm.update([answer(:started, 1), answer(:released, 1)], false)
   expect arm.next_order(1100) == :release(1, 900)
-  expect arm.next_order(1101) is :hold and arm.state == :holding(:late)
+  expect arm.next_order(1101) is :hold and arm.state() == :holding(:late)
 }
 
 test "the largest ring moves together, whole or broken" {

@@ -34,48 +34,33 @@ pub spec fn Arm.differs_only_in_limits(self, earlier: Arm) -> Bool {
 // beyond these limits.
 pub spec fn Arm.would_break(self, joint: Int, limits: Limits) -> Bool {
   if not (0 <= joint < @targets.size) { return false }
-  if @is_on_move
-      and (Int(@statuses[joint].position) - @move_targets[joint]).abs() > @allowance
-      and not (limits.low <= @move_targets[joint] <= limits.high) {
+  if @running_move[joint] is some(target)
+      and (Int(@statuses[joint].position) - target).abs() > @allowance
+      and not (limits.low <= target <= limits.high) {
     return true
   }
 
-  if @aim is not :path {
-    return @state is :staging(_) | :released(_, _)
+  if @work is not :leg(_, _) {
+    return @work is :plain_move(:staging(_) | :released(_, _))
       and not (limits.low <= @targets[joint] <= limits.high)
   }
 
-  not every leg in 0..@path.size {
-    has_next_started = leg + 1 < @path.released - (if @state is :released(_, _) { 1 } else { 0 })
-    if not has_next_started {
-      limits.is_safe(
-        @path.points[leg][joint],
-        @path.points[leg + 1][joint],
-        @path.spans[leg].duration,
-      )
-    }
-  }
+  not every leg in 0..@path.size { @work.is_past(leg) or @path.is_safe(leg, joint, limits) }
 }
 
 // Whether the rest of a joint's work keeps to these limits.
 fn Arm.can_go_on_within(self, joint: Size, limits: Limits) -> Bool {
   require joint < @targets.size
 
-  target = @move_targets[joint]
-  is_on_its_way = @is_on_move and not @is_near(@statuses[joint].position, target)
-  if is_on_its_way and not limits.has(target) { return false }
-
-  match @aim {
-    :nothing => true
-    :targets => @state is :ready or limits.has(@targets[joint])
-    :path => @path.fits(joint, limits, first_leg: @first_leg_not_over())
+  if @running_move[joint] is some(target) {
+    is_on_its_way = not @is_near(@statuses[joint].position, target)
+    if is_on_its_way and not limits.has(target) { return false }
   }
-}
 
-// A leg stays `released` until every joint has reported its start, which ends the one before.
-fn Arm.first_leg_not_over(self) -> Size {
-  require @aim is :path
-
-  started = if @state is :released(_, _) { @path.released - 1 } else { @path.released }
-  max(started - 1, 0)
+  match @work {
+    :holding(_) | :resumed | :plain_move(:started) | :path_ended => true
+    :plain_move(_) => limits.has(@targets[joint])
+    :leg(leg, :started) => @path.fits(joint, limits, first_leg: leg)
+    :leg(leg, _) => @path.fits(joint, limits, first_leg: max(leg - 1, 0))
+  }
 }

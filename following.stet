@@ -7,8 +7,7 @@ pub fn Arm.follow(edit self, waypoints: [Waypoint]) -> u64 fails Refusal {
   claim if fails { identical(self, old self) }
   claim if succeeds {
     (old self).has_arrived()
-      and @aim is :path
-      and @state == :staging(result)
+      and @work == :leg(0, :staging(result))
       and result > old @last_number
       and every status in @statuses { status.command < result }
   }
@@ -29,8 +28,8 @@ pub fn Arm.follow(edit self, waypoints: [Waypoint]) -> u64 fails Refusal {
       }
   }
 
-  if @state is :holding(_) { fail :holding }
-  if @state is not :ready { fail :busy }
+  if @work is :holding(_) { fail :holding }
+  if @state() is not :ready { fail :busy }
   if not @has_arrived() { fail :not_arrived }
   if not (1 <= waypoints.size <= path.max_waypoints) { fail :wrong_waypoint_count }
   for index in 0..waypoints.size {
@@ -40,14 +39,13 @@ pub fn Arm.follow(edit self, waypoints: [Waypoint]) -> u64 fails Refusal {
   newest = @newest_number()
   @last_number = newest.checked_add(u64(waypoints.size)) else fail :out_of_numbers
 
-  if @aim is :nothing {
+  if @work is :resumed {
     for joint, status in @statuses { @targets[joint] = status.position }
   }
 
   @path.load(@targets, waypoints, @period)
   @targets.copy_from(waypoints[0].targets)
-  @aim = :path
-  @state = :staging(newest + 1)
+  @work = :leg(0, :staging(newest + 1))
   newest + 1
 }
 
@@ -55,7 +53,7 @@ pub fn Arm.follow(edit self, waypoints: [Waypoint]) -> u64 fails Refusal {
 fn Arm.standing(self, joint: Size) -> Position {
   require joint < @targets.size
 
-  if @aim is :nothing { @statuses[joint].position } else { @targets[joint] }
+  if @work is :resumed { @statuses[joint].position } else { @targets[joint] }
 }
 
 spec fn Arm.is_sound(self, waypoints: [Waypoint], index: Int) -> Bool {
@@ -86,14 +84,14 @@ fn Arm.flaw_in(self, waypoints: [Waypoint], index: Size) -> Flaw? {
   none
 }
 
-fn note_starts(edit route: Path, news: [News], number: u64) {
-  require news.size == route.joints
+fn note_starts(edit timetable: Path, news: [News], leg: LegIndex, number: u64) {
+  require news.size == timetable.joints
 
   for joint in 0..news.size {
     if news[joint].report is some(report)
         and report.phase is :started
         and report.command == number {
-      route.note_start(joint)
+      timetable.note_start(joint, leg)
     }
   }
 }
@@ -101,47 +99,57 @@ fn note_starts(edit route: Path, news: [News], number: u64) {
 // Follows `update` in each cycle, so any other fault is found first.
 pub fn Arm.keep_to_path(edit self, news: [News]) {
   require news.size == @statuses.size
-  claim if old @aim is not :path { identical(self, old self) }
-  claim if @state is :released(_, _) { @state == old @state }
-  claim @aim is not :path or old @aim is :path
+  claim if old @work is not :leg(_, _) { identical(self, old self) }
 
   // The arm holds if any joint has strayed, and for no other cause.
-  claim if old @aim is :path {
-    (@state is not :holding(_))
+  claim if old @work is :leg(_, _) {
+    (@work is not :holding(_))
       == every joint in 0..news.size { not (old self).has_strayed(joint, news[joint]) }
   }
 
-  // It's only ready once every leg has started, and every joint has finished.
-  claim if old @aim is :path and @state is :ready {
-    old @state is :following
-      and @path.released == @path.size
-      and every joint in @path.progress { joint.has_finished }
+  // Otherwise the work only goes on from a leg that has started. The path only ends once that's the
+  // last one, and every joint has finished.
+  claim if @work != old @work and @work is not :holding(_) {
+    old @work is :leg(leg, :started)
+      and if leg + 1 < @path.size {
+        @work is :leg(next, :staging(_)) and next == leg + 1
+      } else {
+        @work is :path_ended and every joint in @path.progress { joint.has_finished }
+      }
   }
 
-  if @aim is not :path { return }
+  :leg(leg, step) = @work else return
+  released = @work.legs_released()
   for joint in 0..news.size {
     report = news[joint].report else continue
     time = news[joint].time
-    if not @is_near(report.position, @path.position_at(joint, time)) {
+    if not @is_near(report.position, @path.position_at(joint, time, released)) {
       @stop(:strayed(joint))
       return
     }
 
-    @path.note_report(joint, time)
+    @path.note_report(joint, time, released)
   }
 
-  if @state is not :following { return }
-  if @path.released < @path.size {
-    @targets.copy_from(@path.points[@path.released + 1])
-    @state = :staging(@last_number - u64(@path.size - @path.released - 1))
+  if step is not :started { return }
+  if leg + 1 < @path.size {
+    @stage_leg(leg + 1)
   } else if @path.is_finished() {
-    @state = :ready
-    @aim = :targets
+    @work = :path_ended
   }
 }
 
+fn Arm.stage_leg(edit self, leg: LegIndex) {
+  proved require @work is :leg(before, :started) and leg == before + 1 and leg < @path.size
+
+  legs_after = @path.size - 1 - leg
+  @targets.copy_from(@path.points[leg + 1])
+  @work = :leg(leg, :staging(@last_number - u64(legs_after)))
+}
+
 spec fn Arm.has_strayed(self, joint: Size, news: News) -> Bool {
-  joint < @path.joints
-    and news.report is some(report)
-    and (Int(report.position) - @path.position_at(joint, news.time)).abs() > @allowance
+  if joint >= @path.joints or @work.legs_released() > @path.size { return false }
+  report = news.report else return false
+  wanted = @path.position_at(joint, news.time, @work.legs_released())
+  (Int(report.position) - wanted).abs() > @allowance
 }

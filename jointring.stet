@@ -113,7 +113,7 @@ pub unique type Driver {
     if old @wiring is :wrong_count { @wiring is :wrong_count }
   }
   claim if @wiring is :wrong_count {
-    @arm.state is :holding(_)
+    @arm.work is :holding(_)
       and every news in @news { news.report is none }
       and every status in @arm.statuses { status.contact is :unreachable }
   }
@@ -187,7 +187,7 @@ pub fn Driver.cycle(edit self) uses Bus {
 
   // Once any joint is unreachable, the frames from both ends say "hold", until a resume.
   claim before Bus.exchange(_, bytes) {
-    if old @arm.state is :holding(_)
+    if old @arm.work is :holding(_)
         or (old @arm.statuses).any(status => status.contact is :unreachable) {
       frame.read_order(bytes) == :hold
     }
@@ -203,25 +203,20 @@ pub fn Driver.cycle(edit self) uses Bus {
       and (last Bus.now returned now and header.time == now)
       and header.watchdog == 3 * old @settings.period_ns
       and if header.order is :release(_, start) {
-        if old @arm.state is :released(_, instant) {
+        if (old @arm.work).step() is some(:released(_, instant)) {
           start == instant
-        } else if old @arm.aim is :path and old @arm.path.released > 0 {
-          start == (old @arm.path).end_of(old @arm.path.released - 1)
-            and start >= header.time + 7 * old @settings.period_ns
+        } else if (old @arm).fixed_instant() is some(instant) {
+          start == instant and start >= header.time + 7 * old @settings.period_ns
         } else {
           start == header.time + 7 * old @settings.period_ns
         }
       }
   }
 
-  claim if @arm.state is :released(_, instant) {
-    @arm.state == old @arm.state
+  claim if @arm.work.step() is some(:released(_, instant)) {
+    @arm.work == old @arm.work
       or (last Bus.now returned now
-        and if old @arm.aim is :path and old @arm.path.released > 0 {
-          instant == (old @arm.path).end_of(old @arm.path.released - 1)
-        } else {
-          instant == now + 7 * @settings.period_ns
-        })
+        and instant == ((old @arm).fixed_instant() else (now + 7 * @settings.period_ns)))
   }
 
   // No frame has a command that's out of range, or a leg that's too fast.
@@ -240,13 +235,16 @@ pub fn Driver.cycle(edit self) uses Bus {
   claim identical(@arm.path.points, old @arm.path.points)
     and identical(@arm.path.spans, old @arm.path.spans)
     and @arm.path.size == old @arm.path.size
-  claim @arm.path.released == old @arm.path.released
-    or old @arm.state is :staging(_) and @arm.path.released == old @arm.path.released + 1
+  claim if old @arm.work is :leg(leg, step) and @arm.work is not :holding(_) {
+    released = if @arm.work is :path_ended { @arm.path.size } else { @arm.work.legs_released() }
+    released == leg + 1 or released == leg and step is :staging(_)
+  }
 
-  claim old @arm.aim is :path or @arm.targets == old @arm.targets
+  claim old @arm.work is :leg(_, _)
+    or @arm.work is not :leg(_, _) and @arm.targets == old @arm.targets
   claim old @wiring is :wrong_count
     or @wiring == wiring.locate(@joint_count, @from_a.route, @from_b.route)
-  claim if old @arm.state is :holding(_) or @wiring is :severed(_, _) { @arm.state is :holding(_) }
+  claim if old @arm.work is :holding(_) or @wiring is :severed(_, _) { @arm.work is :holding(_) }
 
   // Only what the frames bring back, or a late path, can make a cycle start a hold, and only the
   // frames can finish a command.
@@ -301,7 +299,7 @@ pub fn Driver.cycle(edit self) uses Bus {
 
     report = answer(@wiring, @from_a, @from_b, joint)
     @news[joint] = News { report, is_aligned: @timing.is_aligned(joint, time) }
-    if @arm.aim is :path and report is some(made) {
+    if @arm.work is :leg(_, _) and report is some(made) {
       @news[joint].time = @timing.clocks[joint].steering.time_at(made.stamp)
     }
   }
@@ -324,19 +322,16 @@ spec fn Driver.setpoint(self, joint: Size) -> Setpoint? {
 
 // Whether this order may go out with the present targets. On a path, it has to stage a leg.
 spec fn Driver.is_within_limits(self, order: frame.Order) -> Bool {
-  route = @arm.path
   every joint, target in @arm.targets {
     bounds = @arm.limits[joint]
-    match order {
-      :hold | :carry_on => true
-      :stage(_) => @arm.aim is not :path and bounds.low <= target <= bounds.high
-      :stage_leg(_, duration) =>
-        bounds.is_safe(route.points[route.released][joint], target, duration)
-      :release(_, _) if @arm.aim is :path => {
-        leg = if @arm.state is :released(_, _) { route.released - 1 } else { route.released }
-        bounds.is_safe(route.points[leg][joint], target, route.spans[leg].duration)
-      }
-      :release(_, _) => bounds.low <= target <= bounds.high
+    match (order, @arm.work) {
+      (:hold | :carry_on, _) => true
+      (:stage(_) | :release(_, _), :plain_move(_)) => bounds.low <= target <= bounds.high
+      (:stage_leg(_, duration), :leg(leg, _)) =>
+        bounds.is_safe(@arm.path.points[leg][joint], target, duration)
+      (:release(_, _), :leg(leg, _)) =>
+        bounds.is_safe(@arm.path.points[leg][joint], target, @arm.path.spans[leg].duration)
+      else => false
     }
   }
 }
@@ -351,9 +346,7 @@ fn answer(cables: Wiring, from_a: Lane, from_b: Lane, joint: Size) -> Report? {
   if cables is :wrong_count { none } else { from_b.report(joint) else from_a.report(joint) }
 }
 
-pub fn Driver.state(self) -> State {
-  if @arm.aim is :path { :following } else { @arm.state }
-}
+pub fn Driver.state(self) -> State { @arm.state() }
 
 // Whether the arm is ready, and in the last cycle every joint answered from within the allowance of
 // its last target. A hold leaves no target, so after one any answer will do.

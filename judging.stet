@@ -7,85 +7,87 @@ part of arm
 pub fn Arm.update(edit self, news: [News], is_cut_off: Bool) {
   require news.size == @statuses.size
   claim @statuses.size == news.size
-  claim if old @state is :holding(_) { @state == old @state }
+  claim if old @work is :holding(_) { @work == old @work }
   claim every joint in 0..news.size {
     reflects(@statuses[joint], (old @statuses)[joint], news[joint], is_cut_off)
   }
 
   // The arm holds if any joint isn't in order, and for no other cause.
-  claim if old @state is not :holding(_) {
-    (@state is not :holding(_)) == every status in @statuses { is_in_order(status, old @state) }
+  claim if old @work is not :holding(_) {
+    (@work is not :holding(_)) == every status in @statuses { is_in_order(status, old @work) }
   }
 
   // Otherwise a command is done just when every joint has started it, and nothing else changes.
-  claim if @state is not :holding(_) { @aim == old @aim }
-  claim if @state is not :holding(_) {
-    if old @state is :released(number, _)
+  claim if @work is not :holding(_) {
+    if (old @work).step() is some(:released(number, _))
         and every status in @statuses { status.command == number and status.phase is :started } {
-      @state == (if @aim is :path { State.following } else { State.ready })
-        and @is_on_move == (@aim is :targets)
-        and if @is_on_move { @move_targets == @targets }
+      @work == (old @work).at_step(:started) and every joint, target in @running_move {
+        target == if @work is :plain_move(_) { @targets[joint] } else { none }
+      }
     } else {
-      @state == old @state and @has_same_move(old self)
+      @work == old @work and @running_move == old @running_move
     }
   }
 
-  // A start counts even if this cycle ends in a hold.
-  if @aim is :path and @state is :released(number, _) { note_starts(edit @path, news, number) }
+  // A leg's start counts even if this cycle ends in a hold.
+  if @work is :leg(leg, :released(number, _)) { note_starts(edit @path, news, leg, number) }
 
-  var first_fault: Reason? = none
   for joint in 0..news.size {
-    invariant if @state is not :holding(_) {
-      (first_fault is none) == every done in 0..joint { is_in_order(@statuses[done], @state) }
+    invariant @work is :holding(_) or @work == old @work and @running_move == old @running_move
+    invariant if old @work is not :holding(_) {
+      (@work is not :holding(_))
+        == every done in 0..joint { is_in_order(@statuses[done], old @work) }
     }
 
     status = updated(@statuses[joint], news[joint], is_cut_off)
+
+    // The arm stops before it keeps a status that's at fault, so its claims hold throughout.
+    if fault(@work, joint, status) is some(reason) { @stop(reason) }
     @statuses[joint] = status
-    if first_fault is none { first_fault = fault(@state, joint, status) }
   }
 
-  if @state is :holding(_) { return }
-  if first_fault is some(reason) {
-    @state = :holding(reason)
-    @aim = :nothing
-    @is_on_move = false
-  } else if @state is :released(_, _) and @statuses.all(status => status.phase is :started) {
-    @state = if @aim is :path { :following } else { :ready }
-    @is_on_move = @aim is :targets
-    if @is_on_move { @move_targets.copy_from(@targets) }
+  if @work.step() is some(:released(_, _)) and @statuses.all(status => status.phase is :started) {
+    @work = @work.at_step(:started)
+    for joint, target in @targets {
+      @running_move[joint] = if @work is :plain_move(_) { target } else { none }
+    }
   }
 }
 
 // A joint that has missed one cycle gets the benefit of the doubt about its order.
-spec fn is_in_order(status: Status, state: State) -> Bool {
+spec fn is_in_order(status: Status, work: Work) -> Bool {
   if status.contact is :unreachable or status.phase is :tripped or not status.is_aligned {
     return false
   }
 
+  is_released = work.step() is some(:released(number, _)) and number == status.command
   status.contact is :missed or match status.phase {
     :tripped => false
-    :holding => state is :ready
-    :staged => state == :staging(status.command)
-    :released => state is :released(number, _) and number == status.command
-    :started =>
-      state is :ready | :following or state is :released(number, _) and number == status.command
+    :holding => work.state() is :ready
+    :staged => work.step() == :staging(status.command)
+    :released => is_released
+    :started => is_released or work.state() is :ready or work is :leg(_, :started)
   }
 }
 
-fn fault(state: State, joint: Size, status: Status) -> Reason? {
+// Why this status starts a hold, if it does. An arm that's already holding keeps its first reason.
+fn fault(work: Work, joint: Size, status: Status) -> Reason? {
+  if work is :holding(_) { return none }
   if status.contact is :unreachable { return :unreachable(joint) }
   if status.phase is :tripped { return :tripped(joint) }
-  if status.contact is :answered and not follows(state, status) { return :out_of_step(joint) }
+  if status.contact is :answered and not follows(work, status) { return :out_of_step(joint) }
   if status.is_aligned { none } else { :misaligned(joint) }
 }
 
-// Whether this is how a joint answers the order that's sent in this state.
-fn follows(state: State, status: Status) -> Bool {
-  match state {
+// Whether this is how a joint answers the order that's sent for this work.
+fn follows(work: Work, status: Status) -> Bool {
+  match work {
     :holding(_) => status.phase is :holding
-    :ready => status.phase is :holding | :started
-    :following => status.phase is :started
-    :staging(number) => status.command == number and status.phase is :staged
-    :released(number, _) => status.command == number and status.phase is :released | :started
+    :resumed | :plain_move(:started) | :path_ended => status.phase is :holding | :started
+    :leg(_, :started) => status.phase is :started
+    :plain_move(:staging(number)) | :leg(_, :staging(number)) =>
+      status.command == number and status.phase is :staged
+    :plain_move(:released(number, _)) | :leg(_, :released(number, _)) =>
+      status.command == number and status.phase is :released | :started
   }
 }

@@ -1,5 +1,5 @@
-// A path's timetable: where each leg goes, when it starts, and how many have been released. It has
-// room for the longest path from the beginning, so that taking one allocates nothing.
+// A path's timetable: where each leg goes and when it starts, and what the joints have reported of
+// it. It has room for the longest path from the beginning, so that taking one allocates nothing.
 
 import ./frame { JointCount, LegTime, Period, Position, StartTime }
 import ./leg { Leg }
@@ -16,6 +16,7 @@ pub type Periods = Int where 20 <= it <= 1_000_000
 pub data Waypoint { targets: List<Position>, periods: Int }
 
 pub type LegCount = Int where 0 <= it <= max_waypoints
+pub type LegIndex = Int where 0 <= it < max_waypoints
 
 // The soonest instant that a cycle may release a command for, which is a few periods after a Time.
 // The longest path that starts then still ends at a StartTime.
@@ -34,13 +35,12 @@ pub type Path {
   pub readonly size: LegCount = 0,
   pub readonly points: List<List<Position>>,  // Leg n goes from point n to point n + 1.
   pub readonly spans: List<Span>,
-  pub readonly released: LegCount = 0,
   pub readonly start: Soonest = 0,  // The first leg's instant, once that's released.
   pub readonly progress: List<Progress>,
 }
   claim @points.size == max_waypoints + 1 and @spans.size == max_waypoints
   claim every point in @points { point.size == @joints }
-  claim @released <= @size and @progress.size == @joints
+  claim @progress.size == @joints
 
   // Each leg starts at the instant that the one before it ends.
   claim every leg in 0..@size {
@@ -48,13 +48,11 @@ pub type Path {
       == if leg == 0 { 0 } else { @spans[leg - 1].begins + @spans[leg - 1].duration }
   }
 
-// From that one on, every leg ends in each joint's range, and needs no more than its top speed.
-pub spec fn Path.keeps_to(self, limits: [Limits], first_leg: Int) -> Bool {
-  limits.size == @joints and first_leg >= 0 and every leg in first_leg..@size {
-    every joint in 0..@joints {
-      limits[joint].is_safe(@points[leg][joint], @points[leg + 1][joint], @spans[leg].duration)
-    }
-  }
+// This leg ends in the joint's range, and needs no more than its top speed.
+pub spec fn Path.is_safe(self, leg: Int, joint: Int, limits: Limits) -> Bool {
+  0 <= leg < @size
+    and 0 <= joint < @joints
+    and limits.is_safe(@points[leg][joint], @points[leg + 1][joint], @spans[leg].duration)
 }
 
 pub fn Path.new(joints: JointCount) -> Path {
@@ -72,7 +70,7 @@ pub fn Path.load(edit self, origin: [Position], waypoints: [Waypoint], period: P
     waypoint.targets.size == @joints and 20 <= waypoint.periods <= 1_000_000
   }
 
-  claim @size == waypoints.size and @released == 0 and @points[0] == origin
+  claim @size == waypoints.size and @points[0] == origin
   claim every leg, waypoint in waypoints {
     @points[leg + 1] == waypoint.targets and @spans[leg].duration == waypoint.periods * period
   }
@@ -87,16 +85,13 @@ pub fn Path.load(edit self, origin: [Position], waypoints: [Waypoint], period: P
   }
 
   @size = waypoints.size
-  @released = 0
   @forget_progress()
 }
 
 // Whether one joint's share of the path keeps to these limits, from that leg on.
 pub fn Path.fits(self, joint: Size, limits: Limits, first_leg: Size) -> Bool {
   require joint < @joints
-  claim result == every leg in first_leg..@size {
-    limits.is_safe(@points[leg][joint], @points[leg + 1][joint], @spans[leg].duration)
-  }
+  claim result == every leg in first_leg..@size { @is_safe(leg, joint, limits) }
 
   for index in first_leg..@size {
     Leg { from, to, duration, .. } = @leg(index, joint)
@@ -116,36 +111,34 @@ pub spec fn Path.end_of(self, leg: Int) -> Int {
   @start + (@spans.get(leg).map(span => span.begins + span.duration) else 0)
 }
 
-// Whether the next leg is due before the soonest instant that it could still be released for.
-pub fn Path.is_late(self, soonest: Soonest) -> Bool {
-  0 < @released < @size and @start_of(@released) < soonest
+// Whether the leg after those that are `released` is due before the soonest instant that it could
+// still be released for.
+pub fn Path.is_late(self, released: LegCount, soonest: Soonest) -> Bool {
+  0 < released < @size and @start_of(released) < soonest
 }
 
-// Returns the next leg's instant. The first leg starts as soon as it may, which fixes the others.
-pub fn Path.release(edit self, soonest: Soonest) -> StartTime {
-  require @released < @size
+// Returns a leg's instant. The first leg starts as soon as it may, which fixes the others.
+pub fn Path.release(edit self, leg: LegIndex, soonest: Soonest) -> StartTime {
+  require leg < @size
 
-  if @released == 0 { @start = soonest }
-  @released += 1
-  @start_of(@released - 1)
+  if leg == 0 { @start = soonest }
+  @start_of(leg)
 }
 
 // Takes in that a joint made a report at a time on the driver's clock.
-pub fn Path.note_report(edit self, joint: Size, time: Int) {
+pub fn Path.note_report(edit self, joint: Size, time: Int, released: LegCount) {
   require joint < @joints
 
-  if @size > 0
-      and @released == @size
-      and time >= @start_of(@size - 1) + @spans[@size - 1].duration {
+  if @size > 0 and released == @size and time >= @start_of(@size - 1) + @spans[@size - 1].duration {
     @progress[joint].has_finished = true
   }
 }
 
-// Takes in that a joint reported starting the leg that was released last.
-pub fn Path.note_start(edit self, joint: Size) {
+// Takes in that a joint reported starting a leg.
+pub fn Path.note_start(edit self, joint: Size, leg: LegIndex) {
   require joint < @joints
 
-  @progress[joint].legs_started = @released
+  @progress[joint].legs_started = leg + 1
 }
 
 pub fn Path.is_finished(self) -> Bool { @progress.all(joint => joint.has_finished) }
@@ -159,11 +152,11 @@ pub fn Path.forget_progress(edit self) { @progress.fill(Progress {}) }
 
 // Where the released legs have a joint at a time on the driver's clock. A leg is only released once
 // the one before it has started, so no report is from before the last two.
-pub fn Path.position_at(self, joint: Size, time: Int) -> Position {
-  require joint < @joints
+pub fn Path.position_at(self, joint: Size, time: Int, released: LegCount) -> Position {
+  require joint < @joints, released <= @size
 
-  if @released == 0 { return @points[0][joint] }
-  last = @released - 1
+  if released == 0 { return @points[0][joint] }
+  last = released - 1
   @leg(if last > 0 and time < @start_of(last) { last - 1 } else { last }, joint).position_at(time)
 }
 

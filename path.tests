@@ -13,20 +13,20 @@ fn short_path() -> Path {
 
 test "the first leg starts as soon as it may, and each later one as the one before ends" {
   var path = short_path()
-  expect not path.is_late(5000) and path.release(1000) == 1000
-  expect not path.is_late(1200) and path.is_late(1201) and path.release(1100) == 1200
-  expect not path.is_late(1600) and path.is_late(1601) and path.release(1600) == 1600
-  expect not path.is_late(5000)
+  expect not path.is_late(0, 5000) and path.release(0, 1000) == 1000
+  expect not path.is_late(1, 1200) and path.is_late(1, 1201) and path.release(1, 1100) == 1200
+  expect not path.is_late(2, 1600) and path.is_late(2, 1601) and path.release(2, 1600) == 1600
+  expect not path.is_late(3, 5000)
 }
 
 test "a path has a joint at its origin, and then on the legs that have been released" {
   var path = short_path()
   times = [900, 1100, 1200, 1400, 1700]
-  expect times.map(time => path.position_at(0, time)) == [10, 10, 10, 10, 10]
-  _ = path.release(1000)
-  expect times.map(time => path.position_at(0, time)) == [10, 110, 210, 210, 210]
-  _ = path.release(1000)
-  expect times.map(time => path.position_at(0, time)) == [10, 110, 210, 10, -190]
+  expect times.map(time => path.position_at(0, time, released: 0)) == [10, 10, 10, 10, 10]
+  _ = path.release(0, 1000)
+  expect times.map(time => path.position_at(0, time, released: 1)) == [10, 110, 210, 210, 210]
+  _ = path.release(1, 1000)
+  expect times.map(time => path.position_at(0, time, released: 2)) == [10, 110, 210, 10, -190]
 }
 
 test "the longest path can start at the last moment" {
@@ -34,6 +34,6 @@ test "the longest path can start at the last moment" {
   waypoints = List.filled(max_waypoints, Waypoint { targets: [1], periods: 1_000_000 })
   path.load([0], waypoints, period: 1_000_000_000)
   soonest = (1 << 60) + 7_000_000_000
-  for _ in waypoints { last = path.release(soonest) }
+  for leg in 0..max_waypoints { last = path.release(leg, soonest) }
   expect last == soonest + 999_000_000_000_000_000
 }

@@ -4,9 +4,9 @@ import ./frame { StartTime }
 
 must not panic
 
-// A u64 is a command number. A released command starts at the given time on the driver's clock,
-// and the arm is `ready` again once every joint has reported that it started. If the command was a
-// leg, the arm is `following` its path instead. Callers see that state for the whole of a path.
+// A plain move is `staging` and then `released`, with its command number and its instant on the
+// driver's clock. The arm is `ready` again once every joint has reported that it started. It's
+// `following` for the whole of a path.
 pub type State = holding(Reason) | ready | staging(u64) | released(u64, StartTime) | following
 
 // The first cause of a hold. A Size is the joint at fault.
