@@ -88,7 +88,7 @@ fn note_starts(edit timetable: Path, news: [News], leg: LegIndex, number: u64) {
   require news.size == timetable.joints
 
   for joint in 0..news.size {
-    if news[joint].report is some(report)
+    if news[joint].answer is :reported(report, _)
         and report.phase is :started
         and report.command == number {
       timetable.note_start(joint, leg)
@@ -96,7 +96,8 @@ fn note_starts(edit timetable: Path, news: [News], leg: LegIndex, number: u64) {
   }
 }
 
-// Follows `update` in each cycle, so any other fault is found first.
+// Follows `update` in each cycle, so any other fault is found first. On a long ring a report is
+// made well after the cycle began, so each is judged at its own time.
 pub fn Arm.keep_to_path(edit self, news: [News]) {
   require news.size == @statuses.size
   claim if old @work is not :leg(_, _) { identical(self, old self) }
@@ -121,8 +122,8 @@ pub fn Arm.keep_to_path(edit self, news: [News]) {
   :leg(leg, step) = @work else return
   released = @work.legs_released()
   for joint in 0..news.size {
-    report = news[joint].report else continue
-    time = news[joint].time
+    :reported(report, clock) = news[joint].answer else continue
+    time = clock.time_at(report.stamp)
     if not @is_near(report.position, @path.position_at(joint, time, released)) {
       @stop(:strayed(joint))
       return
@@ -149,7 +150,8 @@ fn Arm.stage_leg(edit self, leg: LegIndex) {
 
 spec fn Arm.has_strayed(self, joint: Size, news: News) -> Bool {
   if joint >= @path.joints or @work.legs_released() > @path.size { return false }
-  report = news.report else return false
-  wanted = @path.position_at(joint, news.time, @work.legs_released())
+  :reported(report, clock) = news.answer else return false
+  time = clock.time_at(report.stamp)
+  wanted = @path.position_at(joint, time, @work.legs_released())
   (Int(report.position) - wanted).abs() > @allowance
 }

@@ -1,32 +1,28 @@
 // A driver for a ring of joint controllers, which is cabled to it at both ends:
 //
 //     end a --link 0-- joint 0 --link 1-- joint 1 ... joint n-1 --link n-- end b
+//
+// Start a Driver, and then call its `cycle`, which is in cycle.stet, once in every period. This
+// file has all of its other calls.
 
 pub module
 
+part cycle
+
 import ./arm { Arm }
-import ./frame { JointCount, Report, Setpoint }
+import ./frame { JointCount, Setpoint, Steering }
 import ./lane { Lane }
 import ./limits
 import ./path
 import ./refusal
 import ./state
-import ./status { News, reflects }
+import ./status { Answer, News, reflects }
 import ./timing { Timing }
 import ./wiring
 
 // `must not panic` would bind each user's adapter too. proved.stet rules out the driver's own
 // panics.
 must only panic explicitly
-
-// A joint stops by itself after this many periods of silence. It rides out one lost cycle.
-const watchdog_periods = 3
-
-// A movement starts this long after its release. If a joint misses the release, the driver knows by
-// the next cycle, which is within one watchdog. Within a second watchdog every joint has either
-// heard the hold or tripped. So no joint starts without one that missed the release. A fault that
-// comes later leaves less time, and rule 4 in NOTES.md says what can happen then.
-const lead_periods = 2 * watchdog_periods + 1
 
 pub type End = frame.End
 pub type Flaw = refusal.Flaw
@@ -114,7 +110,7 @@ pub unique type Driver {
   }
   claim if @wiring is :wrong_count {
     @arm.work is :holding(_)
-      and every news in @news { news.report is none }
+      and every news in @news { news.answer is :unidentified }
       and every status in @arm.statuses { status.contact is :unreachable }
   }
 
@@ -172,178 +168,6 @@ fn count_from(origin: End) -> wiring.Route {
   var lane = Lane.new(origin, 0)
   lane.send(:hold, Bus.now(), 0)
   lane.route
-}
-
-// Sends one frame from each end, and takes in what they bring back. Call it once in every period.
-pub fn Driver.cycle(edit self) uses Bus {
-  // No frame says "release" unless every joint has confirmed that very number.
-  claim before Bus.exchange(_, bytes) {
-    if frame.read_order(bytes) is some(:release(number, _)) {
-      every status in old @arm.statuses {
-        status.command == number and status.phase is :staged | :released | :started
-      }
-    }
-  }
-
-  // Once any joint is unreachable, the frames from both ends say "hold", until a resume.
-  claim before Bus.exchange(_, bytes) {
-    if old @arm.work is :holding(_)
-        or (old @arm.statuses).any(status => status.contact is :unreachable) {
-      frame.read_order(bytes) == :hold
-    }
-  }
-
-  // Each frame is sound, and sets the watchdogs to three periods. A movement starts seven periods
-  // after the cycle that first releases it, and later frames repeat that instant. A path's later
-  // legs start at least that long after it, just as the leg before ends.
-  claim @settings == old @settings
-  claim before Bus.exchange(end, bytes) {
-    frame.read_header(bytes) is some(header)
-      and header.origin == end
-      and (last Bus.now returned now and header.time == now)
-      and header.watchdog == 3 * old @settings.period_ns
-      and if header.order is :release(_, start) {
-        if (old @arm.work).step() is some(:released(_, instant)) {
-          start == instant
-        } else if (old @arm).fixed_instant() is some(instant) {
-          start == instant and start >= header.time + 7 * old @settings.period_ns
-        } else {
-          start == header.time + 7 * old @settings.period_ns
-        }
-      }
-  }
-
-  claim if @arm.work.step() is some(:released(_, instant)) {
-    @arm.work == old @arm.work
-      or (last Bus.now returned now
-        and instant == ((old @arm).fixed_instant() else (now + 7 * @settings.period_ns)))
-  }
-
-  // No frame has a command that's out of range, or a leg that's too fast.
-  claim before Bus.exchange(_, bytes) {
-    if frame.read_order(bytes) is some(order) { (old self).is_within_limits(order) }
-  }
-
-  // Each joint's slot has that joint's own target and clock setting.
-  claim before Bus.exchange(_, bytes) {
-    every joint in 0..old @joint_count {
-      frame.read_setpoint(bytes, joint) == (old self).setpoint(joint)
-    }
-  }
-
-  // A path's timetable stays as it was accepted, and no leg is passed over without being staged.
-  claim identical(@arm.path.points, old @arm.path.points)
-    and identical(@arm.path.spans, old @arm.path.spans)
-    and @arm.path.size == old @arm.path.size
-  claim if old @arm.work is :leg(leg, step) and @arm.work is not :holding(_) {
-    released = if @arm.work is :path_ended { @arm.path.size } else { @arm.work.legs_released() }
-    released == leg + 1 or released == leg and step is :staging(_)
-  }
-
-  claim old @arm.work is :leg(_, _)
-    or @arm.work is not :leg(_, _) and @arm.targets == old @arm.targets
-  claim old @wiring is :wrong_count
-    or @wiring == wiring.locate(@joint_count, @from_a.route, @from_b.route)
-  claim if old @arm.work is :holding(_) or @wiring is :severed(_, _) { @arm.work is :holding(_) }
-
-  // Only what the frames bring back, or a late path, can make a cycle start a hold, and only the
-  // frames can finish a command.
-  claim Arm.update.calls.size == 1 and Arm.keep_to_path.calls.size == 1 and Arm.hold never called
-
-  // What the driver believes of each joint comes from that joint's slot in the frames.
-  claim every joint in 0..@joint_count {
-    @news[joint].report == answer(@wiring, @from_a, @from_b, joint)
-      and reflects(
-        @arm.statuses[joint],
-        (old @arm.statuses)[joint],
-        @news[joint],
-        @wiring is :severed(_, _) | :wrong_count,
-      )
-  }
-
-  // One frame goes from each end, and its size depends only on the number of joints.
-  claim Bus.exchange.calls.size == 2
-  claim before Bus.exchange(end, bytes) {
-    (end is :a) == (Bus.exchange.calls.size == 0) and bytes.size == 36 + 25 * old @joint_count
-  }
-
-  for joint in 0..@joint_count {
-    // Filling a slot leaves the earlier ones alone.
-    invariant every done in 0..joint {
-      @from_a.setpoint(done) == (old self).setpoint(done)
-        and @from_b.setpoint(done) == (old self).setpoint(done)
-    }
-
-    setpoint = Setpoint { target: @arm.targets[joint], steering: @timing.clocks[joint].steering }
-    @from_a.load(joint, setpoint)
-    @from_b.load(joint, setpoint)
-  }
-
-  time = Bus.now()
-  order = @arm.next_order(start: time + lead_periods * @settings.period_ns)
-  watchdog = u32(watchdog_periods * @settings.period_ns)
-  @from_a.send(order, time, watchdog)
-  @from_b.send(order, time, watchdog)
-
-  // A break can hide a wrong count, so no later frame shows that the ring is right again.
-  if @wiring is not :wrong_count {
-    @wiring = wiring.locate(@joint_count, @from_a.route, @from_b.route)
-  }
-
-  @timing.measure(@wiring, @from_a, @from_b)
-  for joint in 0..@joint_count {
-    invariant every done in 0..joint {
-      @news[done].report == answer(@wiring, @from_a, @from_b, done)
-        and @news[done].is_aligned == @timing.is_aligned(done, time)
-    }
-
-    report = answer(@wiring, @from_a, @from_b, joint)
-    @news[joint] = News { report, is_aligned: @timing.is_aligned(joint, time) }
-    if @arm.work is :leg(_, _) and report is some(made) {
-      @news[joint].time = @timing.clocks[joint].steering.time_at(made.stamp)
-    }
-  }
-
-  @arm.update(@news, is_cut_off: @wiring is :severed(_, _) | :wrong_count)
-  @arm.keep_to_path(@news)
-  prove if @wiring is :severed(first, _) {
-    @news[first].report is none and @arm.statuses[first].contact is :unreachable
-  }
-
-  prove if @wiring is :wrong_count { @arm.statuses[0].contact is :unreachable }
-}
-
-spec fn Driver.setpoint(self, joint: Size) -> Setpoint? {
-  Setpoint {
-    target: try @arm.targets.get(joint),
-    steering: (try @timing.clocks.get(joint)).steering,
-  }
-}
-
-// Whether this order may go out with the present targets. On a path, it has to stage a leg.
-spec fn Driver.is_within_limits(self, order: frame.Order) -> Bool {
-  every joint, target in @arm.targets {
-    bounds = @arm.limits[joint]
-    match (order, @arm.work) {
-      (:hold | :carry_on, _) => true
-      (:stage(_) | :release(_, _), :plain_move(_)) => bounds.low <= target <= bounds.high
-      (:stage_leg(_, duration), :leg(leg, _)) =>
-        bounds.is_safe(@arm.path.points[leg][joint], target, duration)
-      (:release(_, _), :leg(leg, _)) =>
-        bounds.is_safe(@arm.path.points[leg][joint], target, @arm.path.spans[leg].duration)
-      else => false
-    }
-  }
-}
-
-// A joint's report in this cycle. End b's frame went second, so it has the newer one.
-fn answer(cables: Wiring, from_a: Lane, from_b: Lane, joint: Size) -> Report? {
-  require joint < from_a.joints, joint < from_b.joints
-  claim (result is none)
-    == (cables is :wrong_count or from_a.report(joint) is none and from_b.report(joint) is none)
-  claim result is none or result == from_a.report(joint) or result == from_b.report(joint)
-
-  if cables is :wrong_count { none } else { from_b.report(joint) else from_a.report(joint) }
 }
 
 pub fn Driver.state(self) -> State { @arm.state() }
@@ -436,7 +260,7 @@ pub fn Driver.hold(edit self) {
 pub fn Driver.position(self, joint: Size) -> Position? {
   require joint < @joint_count
 
-  @news[joint].report?.position
+  if @news[joint].answer is :reported(report, _) { report.position } else { none }
 }
 
 // A link's one-way delay as last measured, or none if it's broken, cut off or not yet measured.

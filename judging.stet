@@ -2,14 +2,13 @@
 
 part of arm
 
-// Takes in the cycle that has just ended. If it's known that a joint that didn't answer
-// `is_cut_off`, it gets no second chance.
-pub fn Arm.update(edit self, news: [News], is_cut_off: Bool) {
+// Takes in the cycle that has just ended.
+pub fn Arm.update(edit self, news: [News]) {
   require news.size == @statuses.size
   claim @statuses.size == news.size
   claim if old @work is :holding(_) { @work == old @work }
   claim every joint in 0..news.size {
-    reflects(@statuses[joint], (old @statuses)[joint], news[joint], is_cut_off)
+    reflects(@statuses[joint], (old @statuses)[joint], news[joint])
   }
 
   // The arm holds if any joint isn't in order, and for no other cause.
@@ -32,6 +31,7 @@ pub fn Arm.update(edit self, news: [News], is_cut_off: Bool) {
   // A leg's start counts even if this cycle ends in a hold.
   if @work is :leg(leg, :released(number, _)) { note_starts(edit @path, news, leg, number) }
 
+  work = @work  // The loop is faster with a copy that can't change.
   for joint in 0..news.size {
     invariant @work is :holding(_) or @work == old @work and @running_move == old @running_move
     invariant if old @work is not :holding(_) {
@@ -39,10 +39,10 @@ pub fn Arm.update(edit self, news: [News], is_cut_off: Bool) {
         == every done in 0..joint { is_in_order(@statuses[done], old @work) }
     }
 
-    status = updated(@statuses[joint], news[joint], is_cut_off)
+    status = updated(@statuses[joint], news[joint])
 
     // The arm stops before it keeps a status that's at fault, so its claims hold throughout.
-    if fault(@work, joint, status) is some(reason) { @stop(reason) }
+    if fault(work, joint, status) is some(reason) and @work is not :holding(_) { @stop(reason) }
     @statuses[joint] = status
   }
 
@@ -70,9 +70,7 @@ spec fn is_in_order(status: Status, work: Work) -> Bool {
   }
 }
 
-// Why this status starts a hold, if it does. An arm that's already holding keeps its first reason.
 fn fault(work: Work, joint: Size, status: Status) -> Reason? {
-  if work is :holding(_) { return none }
   if status.contact is :unreachable { return :unreachable(joint) }
   if status.phase is :tripped { return :tripped(joint) }
   if status.contact is :answered and not follows(work, status) { return :out_of_step(joint) }

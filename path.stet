@@ -170,3 +170,8 @@ pub fn Path.leg(self, leg: Size, joint: Size) -> Leg {
     duration: @spans[leg].duration,
   }
 }
+
+// Whether the legs and their times are the same, however far along them the joints are.
+pub spec fn Path.has_timetable_of(self, other: Path) -> Bool {
+  identical(@points, other.points) and identical(@spans, other.spans) and @size == other.size
+}

@@ -1,12 +1,19 @@
 // What the driver knows of one joint, and how each cycle's news changes that.
 
-import ./frame { Phase, Position, Report }
+import ./frame { Phase, Position, Report, Steering }
 
 must not panic
 
-// What one cycle found out about a joint. Only a path needs the `time` of the report, on the
-// driver's clock, which on a long ring is well after the cycle began.
-pub data News { report: Report? = none, is_aligned: Bool = false, time: Int = 0 }
+// What one cycle's frames brought from a joint. The Steering turns the report's stamp into the
+// driver's time.
+pub type Answer =
+  | reported(Report, Steering)
+  | lost          // Nothing came, but the next cycle may reach it.
+  | cut_off       // Nothing came, and the ring is broken in two places.
+  | unidentified  // The count of joints is wrong, so any report could be another's.
+
+// What one cycle found out about a joint.
+pub data News { answer: Answer = :lost, is_aligned: Bool = false }
 
 pub type Contact = answered | missed | unreachable
 
@@ -26,9 +33,9 @@ pub fn Status.confirms(self, number: u64) -> Bool {
 pub fn Status.is_holding(self) -> Bool { @contact is :answered and @phase is :holding }
 
 // Only a joint's own report changes what it confirms, and silence soon makes it unreachable.
-pub spec fn reflects(status: Status, earlier: Status, news: News, is_cut_off: Bool) -> Bool {
+pub spec fn reflects(status: Status, earlier: Status, news: News) -> Bool {
   if status.is_aligned != news.is_aligned { return false }
-  if news.report is some(report) {
+  if news.answer is :reported(report, _) {
     status.contact is :answered
       and status.phase == report.phase
       and status.command == report.command
@@ -37,17 +44,18 @@ pub spec fn reflects(status: Status, earlier: Status, news: News, is_cut_off: Bo
     status.contact is not :answered
       and status.phase == earlier.phase
       and status.command == earlier.command
-      and (status.contact is :unreachable) == (is_cut_off or earlier.contact is not :answered)
+      and (status.contact is :unreachable)
+        == (news.answer is :cut_off | :unidentified or earlier.contact is not :answered)
   }
 }
 
-pub fn updated(status: Status, news: News, is_cut_off: Bool) -> Status {
+pub fn updated(status: Status, news: News) -> Status {
   is_aligned = news.is_aligned
-  if news.report is some(report) {
+  if news.answer is :reported(report, _) {
     Report { phase, command, position, .. } = report
     return Status { contact: :answered, phase, command, position, is_aligned }
   }
 
-  has_second_chance = status.contact is :answered and not is_cut_off
+  has_second_chance = status.contact is :answered and news.answer is :lost
   Status { ..status, contact: if has_second_chance { :missed } else { :unreachable }, is_aligned }
 }

@@ -60,7 +60,7 @@ pub fn Timing.delay(self, link: Size) -> Delay? {
 
 pub fn Timing.measure(edit self, cables: Wiring, from_a: Lane, from_b: Lane) {
   require from_a.joints == @joints, from_b.joints == @joints
-  require cables is :wrong_count or cables == wiring.locate(@joints, from_a.route, from_b.route)
+  require cables == wiring.locate(@joints, from_a.route, from_b.route)
   claim @joints == old @joints and @settings == old @settings
 
   match cables {

@@ -55,6 +55,12 @@ pub fn locate(joints: JointCount, from_a: Route, from_b: Route) -> Wiring {
   }
 }
 
+// The wiring after another cycle. A break can hide a wrong count, so no later frame shows that the
+// ring is right again.
+pub fn locate_after(earlier: Wiring, joints: JointCount, from_a: Route, from_b: Route) -> Wiring {
+  if earlier is :wrong_count { :wrong_count } else { locate(joints, from_a, from_b) }
+}
+
 // Whether a frame can go that way if the only cable that ever breaks is after that many joints.
 spec fn is_possible(route: Route, joints: Int, before_break: Int) -> Bool {
   match route {
