@@ -96,7 +96,7 @@ fn Driver.read_frames(edit self, time: Time) {
       @news[joint] = News { answer: :unidentified, is_aligned: @timing.is_aligned(joint, time) }
     }
   } else {
-    @timing.measure(@wiring, @from_a, @from_b)
+    @timing.measure(@from_a, @from_b)
     for joint in 0..@joint_count {
       answer = answer_of(joint, @wiring, @from_a, @from_b, @timing.clocks[joint].steering)
       @news[joint] = News { answer, is_aligned: @timing.is_aligned(joint, time) }

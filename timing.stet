@@ -11,7 +11,7 @@ import ./frame { JointCount, Time }
 import ./jointring { Settings, Trip }
 import ./lane { Lane }
 import ./tracker { Tracker }
-import ./wiring { Wiring }
+import ./wiring
 
 // A link's one-way delay in nanoseconds, with half of the time spent in the joint at each end.
 pub type Delay = u32
@@ -25,6 +25,12 @@ const max_unmeasured_periods = 9
 // A link's delay as last measured. It's in doubt if the link has been broken or cut off since, as
 // the cable may have been replaced by one of another length.
 data Link { delay: Delay? = none, is_in_doubt: Bool = false }
+
+// When a frame that `entered` the link left it. A link that's in doubt is given the trip's surplus,
+// so that a change in it doesn't pass for one of clocks.
+fn Link.crossed_at(self, entered: Time, surplus: Interval) -> Time? {
+  Time.of(entered + (try @delay) + if @is_in_doubt { surplus } else { 0 })
+}
 
 pub type Timing {
   pub readonly joints: JointCount,
@@ -58,27 +64,44 @@ pub fn Timing.delay(self, link: Size) -> Delay? {
   if @links[link].is_in_doubt { none } else { @links[link].delay }
 }
 
-pub fn Timing.measure(edit self, cables: Wiring, from_a: Lane, from_b: Lane) {
+// Takes in a cycle's two frames. What they can measure depends on how far each of them got.
+pub fn Timing.measure(edit self, from_a: Lane, from_b: Lane) {
   require from_a.joints == @joints, from_b.joints == @joints
-  require cables == wiring.locate(@joints, from_a.route, from_b.route)
+  require wiring.fits(@joints, from_a.route), wiring.fits(@joints, from_b.route)
   claim @joints == old @joints and @settings == old @settings
 
-  match cables {
-    :whole => @measure_whole(from_a, from_b)
-    :broken(_) | :severed(_, _) | :unknown => {
-      @measure_turned(from_a)
-      @measure_turned(from_b)
-      @measure_one_way(from_a, other: from_b)
+  match (from_a.route, from_b.route) {
+    (:through(_), :through(_)) => @measure_whole(from_a, from_b)
+
+    // The ring is broken. Nothing is measured between two breaks.
+    (:turned(near_a), :turned(near_b)) => {
+      @measure_turned(from_a, near_a)
+      @measure_turned(from_b, near_b)
+      if wiring.locate(@joints, from_a.route, from_b.route) is :severed(first, last) {
+        for edit link in @links[first..=last] { link.is_in_doubt = true }
+      }
+    }
+
+    // A cable changed between the two frames.
+    (:turned(near_a), :through(_)) => {
+      @measure_turned(from_a, near_a)
       @measure_one_way(from_b, other: from_a)
     }
-    :wrong_count => return
+    (:through(_), :turned(near_b)) => {
+      @measure_turned(from_b, near_b)
+      @measure_one_way(from_a, other: from_b)
+    }
+
+    // A frame was lost.
+    (:turned(near_a), :lost) => @measure_turned(from_a, near_a)
+    (:lost, :turned(near_b)) => @measure_turned(from_b, near_b)
+    (:through(_), :lost) => @measure_one_way(from_a, other: from_b)
+    (:lost, :through(_)) => @measure_one_way(from_b, other: from_a)
+    (:lost, :lost) => {}
   }
 
   @check_clocks(from_a)
   @check_clocks(from_b)
-  if cables is :severed(first, last) {
-    for edit link in @links[first..=last] { link.is_in_doubt = true }
-  }
 }
 
 fn Timing.measure_whole(edit self, from_a: Lane, from_b: Lane) {
@@ -99,12 +122,12 @@ fn Timing.measure_whole(edit self, from_a: Lane, from_b: Lane) {
   @links[@joints] = Link { delay: Delay.of(both_ways / 2 - previous) }
 }
 
-fn Timing.measure_turned(edit self, lane: Lane) {
-  require lane.joints == @joints, wiring.fits(@joints, lane.route)
+// Measures the joints that a frame reached before a break turned it back.
+fn Timing.measure_turned(edit self, lane: Lane, reached: Size) {
+  require lane.joints == @joints, reached <= @joints
 
-  :turned(reached) = lane.route else return
   var previous = 0
-  for hop in 0..Int(reached) {
+  for hop in 0..reached {
     joint = frame.slot_at(lane.origin, hop, @joints)
     report = lane.report(joint) else return
     distance = @measure_joint(joint, lane.trip, report.stamp, lane.time_beyond(joint))
@@ -135,28 +158,38 @@ fn Timing.measure_joint(edit self, joint: Size, trip: Trip, stamp: Time, gap: In
 fn Timing.measure_one_way(edit self, lane: Lane, other: Lane) {
   require lane.joints == @joints, other.joints == @joints
 
-  if lane.route is not :through(_) { return }
-  var expected = 0
-  for link in @links { expected += link.delay else return }
-  surplus = lane.trip.received - lane.trip.sent - expected
-  if surplus.abs() > @settings.tolerance_ns { return }
+  if @surplus_of(lane.trip) is some(surplus) { @sample_clocks(lane, other, surplus) }
+}
 
-  // A link that's in doubt is given the surplus, so a change in it doesn't pass for one of clocks.
-  // There's no telling how two would share it.
-  if @links.count(link => link.is_in_doubt) > 1 { return }
+// How much longer a trip round the whole ring took than its delays add up to, or none if they can't
+// account for it.
+fn Timing.surplus_of(self, trip: Trip) -> Interval? {
+  var expected = 0
+  for link in @links { expected += try link.delay }
+  surplus = trip.received - trip.sent - expected
+
+  // There's no telling how two links that are in doubt would share the surplus.
+  is_explained =
+    surplus.abs() <= @settings.tolerance_ns and @links.count(link => link.is_in_doubt) <= 1
+  if is_explained { surplus } else { none }
+}
+
+// Works out from the delays when the frame passed each joint, and gives that joint's clock a
+// sample.
+fn Timing.sample_clocks(edit self, lane: Lane, other: Lane, surplus: Interval) {
+  require lane.joints == @joints, other.joints == @joints
 
   var passed = lane.trip.sent
   for hop in 0..@joints {
     joint = frame.slot_at(lane.origin, hop, @joints)
     report = lane.report(joint) else return
-    link = @links[@link_at(lane, hop)]
-    delay = link.delay else panic("every delay was just added up")
-    passed = Time.of(passed + delay + if link.is_in_doubt { surplus } else { 0 }) else return
+    passed = @links[@link_at(lane, hop)].crossed_at(passed, surplus) else return
 
     // If a cable changed between the two frames, the other has measured the joints on its side.
-    if other.report(joint) is not none { continue }
     edit clock = @clocks[joint]
-    if clock.is_settled() { clock.observe(passed, report.stamp - passed, @settings) }
+    if other.report(joint) is none and clock.is_settled() {
+      clock.observe(passed, report.stamp - passed, @settings)
+    }
   }
 }
 
