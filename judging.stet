@@ -3,7 +3,7 @@
 part of arm
 
 // Takes in the cycle that has just ended.
-pub fn Arm.update(edit self, news: [News]) {
+pub inline fn Arm.update(edit self, news: [News]) {
   require news.size == @statuses.size
   claim @statuses.size == news.size
   claim if old @work is :holding(_) { @work == old @work }

@@ -123,7 +123,7 @@ fn Timing.measure_whole(edit self, from_a: Lane, from_b: Lane) {
 }
 
 // Measures the joints that a frame reached before a break turned it back.
-fn Timing.measure_turned(edit self, lane: Lane, reached: Size) {
+inline fn Timing.measure_turned(edit self, lane: Lane, reached: Size) {
   require lane.joints == @joints, reached <= @joints
 
   var previous = 0
