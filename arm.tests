@@ -1,5 +1,5 @@
 import ./jointring { Settings }
-import ./rig { Rig }
+import ./tests/support/rig { Rig }
 import ./simulation { Ring }
 
 test "all joints start at the released instant, with any one cable broken or none" {

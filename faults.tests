@@ -3,7 +3,8 @@
 import random
 import ./frame { End }
 import ./jointring { Bus, Limits, Settings, Trip, Waypoint }
-import ./rig { Rig }
+import ./tests/support/adapters { Forger, Recorder }
+import ./tests/support/rig { Rig }
 
 const joints = 4
 
@@ -431,25 +432,11 @@ test "a long run with faults keeps the room, and still takes changes during the 
   expect keep_room_with_faults(1, 10_000) > 1000
 }
 
-// An adapter that passes on the frames, but rewrites some bytes and gives them a good checksum.
-type Liar { edits: List<(u8, u8)>, trip: Trip? }
-
-Liar is Bus {
-  forward now
-
-  fn exchange(self, end: End, edit bytes: [u8]) -> Bus.exchange {
-    outcome = Bus.exchange(end, edit bytes)
-    for (at, value) in @edits { bytes[at % bytes.size] = value }
-    frame.seal(edit bytes)
-    if @trip is some(trip) { :back(trip) } else { outcome }
-  }
-}
-
 // A forged count of hops can't be told from a ring that has changed, and takes a new driver.
-fn Rig.expect_to_recover_from(edit self, liars: [Liar]) {
+fn Rig.expect_to_recover_from(edit self, forgers: [Forger]) {
   if @driver.wiring is :wrong_count {
     size = frame.size_for(joints)
-    expect liars.any(liar => liar.edits.any(((at, _)) => at % size is 2 | 3))
+    expect forgers.any(forger => forger.edits.any(((at, _)) => at % size is 2 | 3))
     expect @driver.resume() fails :ring_changed
     self = Rig.new(@ring, Settings { joints })
     @run(20)
@@ -459,45 +446,34 @@ fn Rig.expect_to_recover_from(edit self, liars: [Liar]) {
   expect @driver.state() is :ready
 }
 
-test "no frame or timestamp crashes the driver" (liars: List<Liar>, is_broken: Bool) {
+test "no frame or timestamp crashes the driver" (forgers: List<Forger>, is_broken: Bool) {
   var rig = Rig.ready(joints)
   if is_broken { rig.ring.break_link(2) }
-  for liar in liars {
+  for forger in forgers {
     rig.ring.wait(1000)
-    with Bus = edit rig.ring, Bus = liar { rig.driver.cycle() }
+    with Bus = edit rig.ring, Bus = forger { rig.driver.cycle() }
   }
 
   rig.run(20)
-  rig.expect_to_recover_from(liars)
+  rig.expect_to_recover_from(forgers)
 }
 
-test "no frame or timestamp crashes the driver on a path" (liars: List<Liar>, cycles: u8) {
+test "no frame or timestamp crashes the driver on a path" (forgers: List<Forger>, cycles: u8) {
   var rig = Rig.ready(joints), rng = random.new(cycles)
   _ = rig.driver.follow(random_path(rig.positions(), edit rng))
   rig.run(cycles % 64)
-  for liar in liars {
+  for forger in forgers {
     rig.ring.wait(1000)
-    with Bus = edit rig.ring, Bus = liar { rig.driver.cycle() }
+    with Bus = edit rig.ring, Bus = forger { rig.driver.cycle() }
   }
 
   rig.run(150)
-  rig.expect_to_recover_from(liars)
+  rig.expect_to_recover_from(forgers)
 }
 
 test "the driver sends one frame from each end in a cycle" {
-  var rig = Rig.ready(7), tap = Tap {}
+  var rig = Rig.ready(7), recorder = Recorder {}
   if each(false, true) { rig.ring.break_link(3) }
-  with Bus = edit rig.ring, Bus = edit tap { rig.driver.cycle() }
-  expect tap.sent == [(:a, 211), (:b, 211)]
-}
-
-type Tap { sent: List<(End, Size)> = [] }
-
-Tap is Bus {
-  forward now
-
-  fn exchange(edit self, end: End, edit bytes: [u8]) -> Bus.exchange {
-    @sent.push((end, bytes.size))
-    Bus.exchange(end, edit bytes)
-  }
+  with Bus = edit rig.ring, Bus = edit recorder { rig.driver.cycle() }
+  expect recorder.frames.map(sent => (sent.end, sent.bytes.size)) == [(:a, 211), (:b, 211)]
 }

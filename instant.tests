@@ -4,7 +4,7 @@
 import random
 import ./frame { End }
 import ./jointring { Bus, Settings, Waypoint }
-import ./rig { Rig, periods_to_start }
+import ./tests/support/rig { Rig, periods_to_start }
 import ./simulation { Crystal, Ring }
 
 const period = 1_000_000

@@ -2,7 +2,7 @@
 // periods after the first leg's start.
 
 import ./jointring { Bus, Limits, Settings, Waypoint }
-import ./rig { Rig }
+import ./tests/support/rig { Rig }
 import ./simulation { Crystal, Ring }
 import ./frame
 

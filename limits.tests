@@ -1,5 +1,5 @@
 import ./jointring { Settings, Waypoint }
-import ./rig { Rig }
+import ./tests/support/rig { Rig }
 import ./simulation { Ring }
 
 test "the driver doesn't start unless there are limits for each joint, or none" {

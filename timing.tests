@@ -1,4 +1,4 @@
-import ./rig { Rig }
+import ./tests/support/rig { Rig }
 import ./simulation { Crystal, Ring }
 
 fn Rig.delays(self) -> List<u32?> {

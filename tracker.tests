@@ -1,4 +1,4 @@
-import ./rig { Rig }
+import ./tests/support/rig { Rig }
 import ./simulation { Crystal, Ring }
 
 // Judges by the simulation's true time, and not only by the driver's own measure.

@@ -1,6 +1,7 @@
 import random
 import ./jointring { Bus, Driver, Limits, Settings, Waypoint }
-import ./rig { Rig }
+import ./tests/support/adapters { Forger, Lagging, Loose, Recorder, Recording, Repairer }
+import ./tests/support/rig { Rig }
 import ./simulation { Ring }
 
 test "the driver counts the joints" {
@@ -53,28 +54,14 @@ test "a frame that's turned toward a second break is dropped, and the next cycle
   rig.ring.break_link(3)
   rig.ring.wait_for_tick(rig.period)
   rig.ring.break_link(1, after: rig.ring.delay(0) + rig.ring.delay(1) + 20)
-  var keeper = Keeper {}
-  with Bus = edit rig.ring, Bus = edit keeper { rig.driver.cycle() }
+  var recorder = Recorder {}
+  with Bus = edit rig.ring, Bus = edit recorder { rig.driver.cycle() }
 
-  // It passed three joints on its way out, and joints 2 and 1 on its way back.
-  expect keeper.outcome == :lost
-    and frame.hops(keeper.bytes) == 3
-    and frame.returns(keeper.bytes) == 2
+  // End a's frame passed three joints on its way out, and joints 2 and 1 on its way back.
+  Recording { end, outcome, bytes } = recorder.frames[0]
+  expect end is :a and outcome is :lost and frame.hops(bytes) == 3 and frame.returns(bytes) == 2
   rig.run()
   expect rig.driver.wiring == :severed(1, 3) and rig.driver.state() == :holding(:unreachable(1))
-}
-
-// Keeps end a's frame as the last joint to take it left it.
-type Keeper { outcome: Bus.exchange? = none, bytes: List<u8> = [] }
-
-Keeper is Bus {
-  forward now
-
-  fn exchange(edit self, end: frame.End, edit bytes: [u8]) -> Bus.exchange {
-    outcome = Bus.exchange(end, edit bytes)
-    if end is :a { self = Keeper { outcome, bytes: copy bytes } }
-    outcome
-  }
 }
 
 test "when one frame is lost, the other still collects every position" {
@@ -209,36 +196,6 @@ test "breaking and mending one cable never passes for a ring that has changed" (
   }
 }
 
-// A ring in which one cable may be mended before each frame, and may snap before it or under it.
-type Loose { ring: Ring, link: Size, rng: random.Rng }
-
-Loose is Bus {
-  fn now(self) -> frame.Time { @ring.time }
-
-  fn exchange(edit self, end: frame.End, edit bytes: [u8]) -> Bus.exchange {
-    if @rng.below(2) == 0 { @ring.mend_link(@link) }
-    if @rng.below(2) == 0 {
-      @ring.break_link(@link, after: @rng.below(2) * @rng.below(3000))
-    }
-
-    with Bus = edit @ring { Bus.exchange(end, edit bytes) }
-  }
-}
-
-// An adapter that's one frame behind at each end.
-type Lagging { last: [List<u8>; 2] = [[], []] }
-
-Lagging is Bus {
-  forward now
-
-  fn exchange(edit self, end: frame.End, edit bytes: [u8]) -> Bus.exchange {
-    outcome = Bus.exchange(end, edit bytes)
-    earlier = replace(edit @last[Int(end)], copy bytes)
-    if earlier.size == bytes.size { bytes.copy_from(earlier) }
-    outcome
-  }
-}
-
 test "a frame from an earlier cycle counts as lost" {
   var rig = Rig.new(Ring.typical(3)), lagging = Lagging {}
   for cycle in 0..2 {
@@ -248,45 +205,22 @@ test "a frame from an earlier cycle counts as lost" {
   }
 }
 
-// An adapter that gives the frame from one end other counts, and a good checksum.
-type Miscounting { end: frame.End, hops: u8, returns: u8 }
-
-Miscounting is Bus {
-  forward now
-
-  fn exchange(self, end: frame.End, edit bytes: [u8]) -> Bus.exchange {
-    outcome = Bus.exchange(end, edit bytes)
-    if end == @end {
-      bytes[2] = @hops
-      bytes[3] = @returns
-      frame.seal(edit bytes)
-    }
-
-    outcome
-  }
-}
-
 test "a frame whose returns don't match its hops counts as lost, and locates no break" {
   var rig = Rig.new(Ring.typical(4))
   rig.ring.break_link(2)
-  adapter = Miscounting {
-    end: each(frame.End.all),
-    hops: each(u8(0), 1, 2, 3),
-    returns: each(u8(1), 2, 3, 255),
-  }
-
-  if adapter.returns == adapter.hops { return }
-  with Bus = edit rig.ring, Bus = adapter { rig.driver.cycle() }
+  (end, hops, returns) = (each(frame.End.all), each(u8(0), 1, 2, 3), each(u8(1), 2, 3, 255))
+  if returns == hops { return }
+  with Bus = edit rig.ring, Bus = Forger.of_counts(end, hops, returns) { rig.driver.cycle() }
   expect rig.driver.wiring is :unknown
   for joint in 0..4 {
-    expect (rig.driver.position(joint) is none) == ((joint < 2) == (adapter.end is :a))
+    expect (rig.driver.position(joint) is none) == ((joint < 2) == (end is :a))
   }
 }
 
 test "a ring isn't started if its two ends count differently" {
   var ring = Ring.typical(4)
-  adapter = Miscounting { end: each(frame.End.all), hops: each(u8(3), 5), returns: 0 }
-  with Bus = edit ring, Bus = adapter { expect Driver.start() fails :no_answer }
+  forger = Forger.of_counts(each(frame.End.all), hops: each(u8(3), 5), returns: 0)
+  with Bus = edit ring, Bus = forger { expect Driver.start() fails :no_answer }
 }
 
 test "a wrong count drops a path, and keeps the last leg that was started" {
@@ -308,22 +242,6 @@ test "a wrong count drops a path, and keeps the last leg that was started" {
   rig.driver.set_limits(0, Limits { low: 5, high: 5 })
   expect rig.driver.limits(0) == Limits { low: 5, high: 5 }
   expect rig.driver.follow(path) fails :holding
-}
-
-// Mends one cable and breaks another, just before end b's frame.
-type Repairer { ring: Ring, mends: Size, breaks: Size }
-
-Repairer is Bus {
-  fn now(self) -> frame.Time { @ring.time }
-
-  fn exchange(edit self, end: frame.End, edit bytes: [u8]) -> Bus.exchange {
-    if end is :b {
-      @ring.mend_link(@mends)
-      @ring.break_link(@breaks)
-    }
-
-    with Bus = edit @ring { Bus.exchange(end, edit bytes) }
-  }
 }
 
 // A link was broken for five cycles, and between the two frames of the next, the break moved.

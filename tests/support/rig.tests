@@ -1,8 +1,8 @@
 // A driver that's plugged into a simulated ring, for the other tests to use.
 
-import ./frame { Phase }
-import ./jointring { Bus, Driver, Settings }
-import ./simulation { Ring }
+import ../../frame { Phase }
+import ../../jointring { Bus, Driver, Settings }
+import ../../simulation { Ring }
 
 // Clocks are aligned after eight cycles, so a rig can resume after this many.
 const settling_cycles = 10
