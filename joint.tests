@@ -1,12 +1,14 @@
 import ./frame { Header, Setpoint }
+import ./tests/support/frames { sealed_frame }
+
+fn header_for(order: Order, origin: End) -> Header {
+  Header { order, origin, time: 0, watchdog: 1000 }
+}
 
 // A frame for a ring of one joint, whose counter is 50 ahead of the driver's clock.
-fn frame_for(order: Order, origin: End = :a, target: Position = 70) -> List<u8> {
-  var bytes = List.filled(frame.size_for(1), u8(0))
-  frame.write_header(edit bytes, Header { order, origin, time: 0, watchdog: 1000 })
-  frame.write_setpoint(edit bytes, 0, Setpoint { target, steering: Steering { offset: 50 } })
-  frame.seal(edit bytes)
-  bytes
+fn frame_for(order: Order, origin: End = :a, target: Position = 70, hops: Size = 0) -> List<u8> {
+  setpoint = Setpoint { target, steering: Steering { offset: 50 } }
+  sealed_frame(header_for(order, origin), [setpoint], hops)
 }
 
 fn Joint.hear(edit self, order: Order, now: Time, origin: End = :a, target: Position = 70) {
@@ -93,9 +95,7 @@ test "a release that arrives after its instant trips the joint" {
 }
 
 test "a joint that has no slot counts itself, and stops" {
-  var joint = released_joint(), bytes = frame_for(:carry_on)
-  frame.count_hop(edit bytes)
-  frame.seal(edit bytes)
+  var joint = released_joint(), bytes = frame_for(:carry_on, hops: 1)
   expect joint.pass(edit bytes, :a, 30, 0)
   expect frame.hops(bytes) == 2 and joint.phase is :tripped
 }
@@ -105,11 +105,12 @@ test "a joint whose slot moves stops, and takes no command there until it's told
   var joint = released_joint(), phases = List<Phase>()
   for order in [each(Order.carry_on, :stage(2), :release(1, 500)), :stage(3), :hold, :stage(4)] {
     // Of two slots, the joint now gets the second.
-    var bytes = List.filled(frame.size_for(2), u8(0))
-    frame.write_header(edit bytes, Header { order, origin, time: 0, watchdog: 1000 })
-    frame.write_setpoint(edit bytes, 1, Setpoint { target: 99, steering: Steering {} })
-    if origin is :a { frame.count_hop(edit bytes) }
-    frame.seal(edit bytes)
+    second = Setpoint { target: 99, steering: Steering {} }
+    var bytes = sealed_frame(
+      header_for(order, origin),
+      [none, second],
+      hops: if origin is :a { 1 } else { 0 },
+    )
     expect joint.pass(edit bytes, origin, 30, 0)
     phases.push(joint.phase)
   }
@@ -135,16 +136,9 @@ test "a frame whose slot already holds a report is dropped" {
 // Firmware as the comment on `pass` has it, for a row of joints with a break on each side. The
 // frame has passed `hops` joints, and the first break is behind it. Returns how often it's turned.
 fn turns_between_breaks(joints: Size, origin: End, hops: Size) -> Int {
-  slots = hops + joints + 1
-  var bytes = List.filled(frame.size_for(slots), u8(0))
-  frame.write_header(edit bytes, Header { order: :hold, origin, time: 0, watchdog: 1000 })
-  for slot in 0..slots {
-    frame.write_setpoint(edit bytes, slot, Setpoint { target: 0, steering: Steering {} })
-  }
-
-  for _ in 0..hops { frame.count_hop(edit bytes) }
-  frame.seal(edit bytes)
-
+  setpoints: List<Setpoint?> =
+    List.filled(hops + joints + 1, Setpoint { target: 0, steering: Steering {} })
+  var bytes = sealed_frame(header_for(:hold, origin), setpoints, hops)
   var row = List.filled(joints, Joint.new()), at = 0, side = origin, turns = 0, is_turning = false
   while turns < 1000 and row[at].pass(edit bytes, side, 0, 0) {
     if is_turning { turns += 1 }

@@ -1,4 +1,5 @@
 import ./frame { Header, Order, Setpoint, Steering }
+import ./tests/support/frames { sealed_frame }
 
 fn small_ring() -> Ring {
   Ring.new([Crystal { start: 5000 }, Crystal { drift_ppb: 100_000_000 }], [100, 200, 400])
@@ -6,13 +7,9 @@ fn small_ring() -> Ring {
 
 // Sends both joints the same order, and returns how the trip ended and the frame.
 fn Ring.send(edit self, origin: End, order: Order = :hold) -> (Bus.exchange, List<u8>) {
-  var bytes = List.filled(frame.size_for(2), u8(0))
-  frame.write_header(edit bytes, Header { order, origin, time: @time, watchdog: 100_000 })
-  for slot in 0..2 {
-    frame.write_setpoint(edit bytes, slot, Setpoint { target: 30, steering: Steering {} })
-  }
-
-  frame.seal(edit bytes)
+  setpoint = Setpoint { target: 30, steering: Steering {} }
+  var bytes =
+    sealed_frame(Header { order, origin, time: @time, watchdog: 100_000 }, [setpoint, setpoint])
   outcome = with Bus = edit self { Bus.exchange(origin, edit bytes) }
   (outcome, bytes)
 }
