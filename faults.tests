@@ -4,67 +4,8 @@ import random
 import ./frame { End }
 import ./jointring { Bus, Limits, Settings, Trip, Waypoint }
 import ./tests/support/adapters { Forger, Recorder }
+import ./tests/support/random_runs { Witness, joints, random_limits, random_path }
 import ./tests/support/rig { Rig }
-
-const joints = 4
-
-// What has happened so far. A pair is a joint and a command number.
-type Witness {
-  targets: Map<u64, List<i32>> = Map(),
-  accepted: Set<(Int, u64)> = Set(),
-  released: Set<(Int, u64)> = Set(),
-  applied: Set<(Int, u64)> = Set(),
-  instants: Map<u64, Int> = Map(),
-  starts: [Int; joints] = [0; joints],
-}
-
-fn Witness.look_at(edit self, rig: Rig) {
-  for index, node in rig.ring.nodes {
-    number = node.controller.accepted.number
-    @accepted.add((index, number))
-    if node.controller.phase is :released { @released.add((index, number)) }
-  }
-
-  for index, node in rig.ring.nodes {
-    number = node.controller.accepted.number
-    if node.controller.phase is :released {
-      for other in 0..joints { expect @accepted.has((other, number)) }
-    }
-
-    if node.controller.goal is some(goal) { expect goal == @targets[node.started_command][index] }
-
-    if node.starts > @starts[index] {
-      @starts[index] += 1
-      expect node.starts == @starts[index]
-      @note_start(index, node.started_command, node.started_at else panic("it has started"))
-    }
-  }
-}
-
-fn Witness.note_start(edit self, index: Int, number: u64, at: Int) {
-  expect not @applied.has((index, number))
-  @applied.add((index, number))
-  expect (at - @instants.get_or_insert(number, at)).abs() <= 100
-  for other in 0..joints { expect @released.has((other, number)) }
-}
-
-fn Rig.mend_all(edit self) {
-  for link in 0..=joints { @ring.mend_link(link) }
-}
-
-fn Rig.disturb(edit self, edit rng: random.Rng) {
-  link = rng.below(joints + 1)
-  match rng.below(80) {
-    0 | 1 => @ring.break_link(link)
-    2 | 3 => @ring.break_link(link, after: @time_to_tick() + rng.below(8000))
-    4..=9 => @ring.garble(link, End.all[rng.below(2)], frames: rng.between(1, 4))
-    10..=16 => @mend_all()
-    17 => @ring.restart_joint(rng.below(joints))
-    18 => @ring.wait(rng.below(4 * @period))
-    19 => @driver.hold()
-    else => {}
-  }
-}
 
 // Returns how many movements were started.
 fn run_with_faults(seed: Int, cycles: Size) -> Int {
@@ -184,17 +125,6 @@ fn Itinerary.judge(edit self, rig: Rig) {
   }
 }
 
-fn random_path(origin: [i32], edit rng: random.Rng) -> List<Waypoint> {
-  var waypoints = List<Waypoint>(), targets = copy origin
-  for _ in 0..rng.between(1, 5) {
-    periods = rng.between(20, 30)
-    for edit target in targets { target += i32(rng.between(-1000 * periods, 1000 * periods)) }
-    waypoints.push(Waypoint { targets, periods })
-  }
-
-  waypoints
-}
-
 // Returns how many paths were run to their end.
 fn follow_with_faults(seed: Int, cycles: Size) -> Int {
   var rig = Rig.ready(joints, seed), rng = random.new(seed), finished = 0
@@ -276,14 +206,6 @@ Listener is Bus {
 
 fn target_in(bytes: [u8], joint: Size) -> Int {
   frame.read_setpoint(bytes, joint)?.target else panic("each joint has a slot")
-}
-
-fn random_limits(around: i32, edit rng: random.Rng) -> Limits {
-  Limits {
-    low: around - i32(rng.below(50_000)),
-    high: around + i32(rng.below(50_000)),
-    top_speed: u64(rng.below(1_500_000)),
-  }
 }
 
 // Changes limits at random on one arm, and never on its twin, which gets the same faults and work.

@@ -107,17 +107,6 @@ test "a late fault does to a later leg just what it does to a plain move" {
   expect rig.periods_moved(command: 2) == outcome(fault, periods_left)
 }
 
-// Each frame is garbled on some link half of the time.
-fn Rig.run_with_losses(edit self, cycles: Size, edit rng: random.Rng) {
-  for _ in 0..cycles {
-    for toward in End.all {
-      if rng.below(2) == 0 { @ring.garble(rng.below(4), toward) }
-    }
-
-    @run()
-  }
-}
-
 test "whatever is lost, an early fault starts no joint, and a late one is soon stopped" (
   seed: Int,
 ) {

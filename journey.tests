@@ -2,33 +2,12 @@
 // periods after the first leg's start.
 
 import ./jointring { Bus, Limits, Settings, Waypoint }
+import ./tests/support/paths { expect_three_legs, one_leg, rig_on, three_legs }
 import ./tests/support/rig { Rig }
 import ./simulation { Crystal, Ring }
 import ./frame
 
 const period = 1_000_000
-
-const one_leg: List<Waypoint> = [Waypoint { targets: [50_000, 5000, 500], periods: 100 }]
-
-const three_legs: List<Waypoint> = [
-  Waypoint { targets: [2000, -4000, 0], periods: 20 },
-  Waypoint { targets: [2000, 4000, 600], periods: 40 },
-  Waypoint { targets: [0, 0, 0], periods: 20 },
-]
-
-fn rig_on(waypoints: [Waypoint], seed: Int = 0, settings: Settings = Settings {}) -> Rig {
-  var rig = Rig.ready(waypoints[0].targets.size, seed, settings)
-  expect rig.driver.follow(waypoints) == 1
-  rig
-}
-
-// Every joint has applied that many commands, and the last one at that time.
-fn Rig.expect_started(self, commands: Size, at: Int) {
-  for node in @ring.nodes {
-    expect node.starts == commands and node.started_command == commands
-    expect node.started_at is some(time) and (time - @start_time(at)).abs() <= 100
-  }
-}
 
 test "the joints keep in step along a leg, and the arm is ready when it's over" (seed: Int) {
   var rig = rig_on(one_leg, seed)
@@ -49,28 +28,9 @@ test "the joints keep in step along a leg, and the arm is ready when it's over" 
   expect rig.driver.state() is :ready and rig.driver.has_arrived()
 }
 
-fn Rig.expect_three_legs(edit self) {
-  @run_to(10.0)
-  @expect_near([1000, -2000, 0])
-  @expect_started(1, at: 0)
-  @run_to(40.0)
-  @expect_near([2000, 0, 300])
-  @expect_started(2, at: 20)
-  @run_to(70.0)
-  @expect_near([1000, 2000, 300])
-  @run_to(80.0)
-  expect @positions() == [0, 0, 0]
-  @run_through(81)
-  expect @driver.state() is :ready
-
-  // A cable that snaps in this very cycle can cost it an answer, and arrival needs them all.
-  expect @driver.has_arrived() == [0, 1, 2].all(joint => @driver.position(joint) is not none)
-  @expect_started(3, at: 60)
-}
-
 test "each leg starts as the one before ends, whatever the period" {
   var rig = rig_on(three_legs, settings: Settings { period_ns: each(period, 7 * period) })
-  rig.expect_three_legs()
+  expect_three_legs(edit rig)
 }
 
 // A lost confirmation delays a release, and so the first leg too.
@@ -91,7 +51,7 @@ test "a path goes on if any cable snaps in any cycle, under either frame or betw
         rig.ring.break_link(link, after: rig.time_to_tick() + (cycle - 1) * period + into_cycle)
         rig.first_start = start_of_a_plain_move(rig.ring)
         _ = rig.driver.follow(three_legs)
-        rig.expect_three_legs()
+        expect_three_legs(edit rig)
       }
     }
   }

@@ -1,4 +1,5 @@
 import ./jointring { Settings, Waypoint }
+import ./tests/support/paths { limited_rig, to, verdict }
 import ./tests/support/rig { Rig }
 import ./simulation { Ring }
 
@@ -31,32 +32,6 @@ test "a plain move is refused out of range, and the refusal changes nothing" {
 test "by default a joint may be sent anywhere" {
   var rig = Rig.ready(2)
   expect rig.driver.move_to([i32.min_value(), i32.max_value()]) == 1
-}
-
-// Joint 1 may go 2,000 counts in 20 periods, and joint 2 stays within 1,000 of 0.
-fn limited_rig() -> Rig {
-  limits: List<Limits> = [
-    Limits {},
-    Limits { top_speed: 100_000 },
-    Limits { low: -1000, high: 1000 },
-  ]
-
-  Rig.ready(3, settings: Settings { limits })
-}
-
-fn to(take targets: List<Position>, periods: Int = 20) -> Waypoint { Waypoint { targets, periods } }
-
-// Why a path is refused, if it is. A refusal has to leave the arm as it was.
-fn verdict(waypoints: List<Waypoint>) -> jointring.Refusal? {
-  var rig = limited_rig()
-  _ = rig.driver.follow(waypoints) catch refusal {
-    rig.run(12)
-    expect rig.driver.has_arrived() and rig.starts() == [0, 0, 0]
-    expect rig.driver.move_to([0, 0, 0]) == 1
-    return refusal
-  }
-
-  none
 }
 
 test "a path is refused for its first bad waypoint, and that one's lowest joint" {

@@ -1,6 +1,7 @@
 // A driver that's plugged into a simulated ring, for the other tests to use.
 
-import ../../frame { Phase }
+import random
+import ../../frame { End, Phase }
 import ../../jointring { Bus, Driver, Settings }
 import ../../simulation { Ring }
 
@@ -86,4 +87,43 @@ pub fn Rig.phases(self) -> List<Phase> { @ring.nodes.map(node => node.controller
 
 pub fn Rig.expect_near(self, positions: [Int]) {
   for joint, position in @positions() { expect (position - positions[joint]).abs() <= 3 }
+}
+
+// Every joint has applied that many commands, and the last one at that time.
+pub fn Rig.expect_started(self, commands: Size, at: Int) {
+  for node in @ring.nodes {
+    expect node.starts == commands and node.started_command == commands
+    expect node.started_at is some(time) and (time - @start_time(at)).abs() <= 100
+  }
+}
+
+pub fn Rig.mend_all(edit self) {
+  for link in 0..=@ring.nodes.size { @ring.mend_link(link) }
+}
+
+// Now and then, does something that an arm has to put up with.
+pub fn Rig.disturb(edit self, edit rng: random.Rng) {
+  joints = @ring.nodes.size
+  link = rng.below(joints + 1)
+  match rng.below(80) {
+    0 | 1 => @ring.break_link(link)
+    2 | 3 => @ring.break_link(link, after: @time_to_tick() + rng.below(8000))
+    4..=9 => @ring.garble(link, End.all[rng.below(2)], frames: rng.between(1, 4))
+    10..=16 => @mend_all()
+    17 => @ring.restart_joint(rng.below(joints))
+    18 => @ring.wait(rng.below(4 * @period))
+    19 => @driver.hold()
+    else => {}
+  }
+}
+
+// Each frame is garbled half of the time, on one of the first four links.
+pub fn Rig.run_with_losses(edit self, cycles: Size, edit rng: random.Rng) {
+  for _ in 0..cycles {
+    for toward in End.all {
+      if rng.below(2) == 0 { @ring.garble(rng.below(4), toward) }
+    }
+
+    @run()
+  }
 }
