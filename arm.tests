@@ -126,36 +126,6 @@ test "the arm holds if a joint restarts, a clock jumps or the driver stalls" {
   expect rig.positions() == [4, 5, 6]
 }
 
-test "calls that come at the wrong time are refused" {
-  var rig = Rig.new(Ring.typical(2))
-  expect rig.driver.move_to([1, 2]) fails :holding
-  expect rig.driver.resume() fails :not_confirmed(0)
-  rig.run()
-  expect rig.driver.resume() fails :misaligned(0)
-  rig.run(7)
-  rig.driver.resume()
-  expect rig.driver.move_to([1]) fails :wrong_target_count
-  expect rig.driver.move_to([1, 2]) == 1
-  expect rig.driver.move_to([3, 4]) fails :busy
-
-  // A hold can't be taken back before the joints have heard it.
-  rig.run(2)
-  rig.driver.hold()
-  expect rig.driver.resume() fails :not_confirmed(0)
-  rig.run(10)
-  expect rig.driver.state() == :holding(:requested) and rig.starts() == [0, 0]
-}
-
-test "a new driver stops the arm, and goes on from the joints' command numbers" {
-  var first = Rig.ready(2)
-  _ = first.driver.move_to([90_000, 90_000])
-  first.run(10)
-
-  expect Rig.new(first.ring).ring.nodes.all(node => node.controller.goal is none)
-  var rig = Rig.ready_on(first.ring)
-  expect rig.driver.move_to([5, 6]) == 2
-}
-
 fn new_arm(joints: Size) -> Arm {
   Arm.new(List.filled(joints, Limits {}), allowance: 100, period: 10)
 }

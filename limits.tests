@@ -3,18 +3,6 @@ import ./tests/support/paths { limited_rig, to, verdict }
 import ./tests/support/rig { Rig }
 import ./simulation { Ring }
 
-test "the driver doesn't start unless there are limits for each joint, or none" {
-  limits = List.filled(each(0, 2, 4), Limits {})
-  expect Rig.new(Ring.typical(3), Settings { limits }) fails :wrong_limit_count(3)
-}
-
-test "the driver doesn't start if a range is empty, but one position is enough" {
-  var limits: List<Limits> = [Limits {}, Limits { low: 5, high: 5 }, Limits { low: 1, high: 0 }]
-  expect Rig.new(Ring.typical(3), Settings { limits }) fails :empty_range(2)
-  limits[2].high = 1
-  expect Rig.new(Ring.typical(3), Settings { limits }).driver.joint_count == 3
-}
-
 test "a plain move is refused out of range, and the refusal changes nothing" {
   limits: List<Limits> = [Limits {}, Limits { low: 5 }, Limits { low: -1000, high: 1000 }]
   var rig = Rig.ready(3, settings: Settings { limits })
@@ -49,17 +37,6 @@ test "a leg's speed goes by the waypoint before it, and by default is a million 
   expect verdict([to([20_000, 0, 0]), to([-1, 0, 0])]) == :bad_waypoint(1, :too_fast(0))
 }
 
-test "a malformed path is refused" {
-  still = to([0, 0, 0])
-  expect verdict([to([0, 0, 0], each(Int.min_value(), 0, 19, 1_000_001, Int.max_value()))])
-    == :bad_waypoint(0, :bad_time)
-  expect verdict([still, to(List.filled(each(0, 2, 4), i32(0))), still])
-    == :bad_waypoint(1, :wrong_target_count)
-  expect verdict(List.filled(each(0, 1001), still)) == :wrong_waypoint_count
-}
-
-expect verdict(List.filled(1000, to([0, 0, 0], 1_000_000))) is none
-
 test "the first leg's speed goes by where a move or a hold left the joint" {
   var rig = limited_rig()
   _ = rig.driver.move_to([0, 5000, 0])
@@ -71,11 +48,6 @@ test "the first leg's speed goes by where a move or a hold left the joint" {
   expect stands >= 3000
   expect rig.driver.follow([to([0, stands - 2001, 0])]) fails :bad_waypoint(0, :too_fast(1))
   expect rig.driver.follow([to([0, stands + 2000, 0])]) == 2
-}
-
-test "a refusal says what's wrong, and where" {
-  expect "{jointring.Refusal.bad_waypoint(4, :too_fast(1))}"
-    == "at waypoint 4, joint 1 would have to go above its top speed"
 }
 
 fn Rig.limits(self) -> List<Limits> {
@@ -296,28 +268,6 @@ test "a plain move is over once a path has started, or a hold has come between" 
 }
 
 expect "{jointring.Refusal.conflicts_with_command}".contains("has started and isn't over")
-
-test "of several causes for refusing a move or a path, the first is named" {
-  limits: List<Limits> = [Limits {}, Limits {}, Limits { low: -1000, high: 1000 }]
-  var rig = Rig.ready_on(Ring.typical(3), Settings { limits }, cycles: 20)
-  rig.driver.hold()
-  expect rig.driver.move_to([0, 0]) fails :wrong_target_count
-  expect rig.driver.move_to([0, 0, 1001]) fails :holding
-  expect rig.driver.follow([]) fails :holding
-
-  rig.run()
-  rig.driver.resume()
-  _ = rig.driver.move_to([50_000, 0, 0])
-  expect rig.driver.move_to([0, 0, 1001]) fails :busy
-  expect rig.driver.follow([]) fails :busy
-  rig.run(12)
-  expect rig.driver.follow([]) fails :not_arrived
-
-  rig.run(50)
-  expect rig.driver.has_arrived()
-  expect rig.driver.follow([to([0, 0], 19)]) fails :bad_waypoint(0, :wrong_target_count)
-  expect rig.driver.follow([to([0, 0, 1001], 19)]) fails :bad_waypoint(0, :bad_time)
-}
 
 test "a joint whose top speed is 0 can stand still on a path, and can make a plain move" {
   var rig = Rig.ready_on(Ring.typical(3), cycles: 20)

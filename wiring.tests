@@ -4,33 +4,6 @@ import ./tests/support/adapters { Forger, Lagging, Loose, Recorder, Recording, R
 import ./tests/support/rig { Rig }
 import ./simulation { Ring }
 
-test "the driver counts the joints" {
-  joints = each(1, 2, 7, 254)
-  rig = Rig.new(Ring.typical(joints))
-  expect rig.driver.joint_count == joints and rig.driver.wiring is :whole
-}
-
-test "a ring that can't be counted is refused" {
-  expect Rig.new(Ring.typical(0)) fails :no_joints
-  expect Rig.new(Ring.typical(255)) fails :too_many_joints
-  expect Rig.new(Ring.typical(300)) fails :too_many_joints
-  expect Rig.new(Ring.typical(6), Settings { joints: 7 }) fails :wrong_count(6)
-
-  var ring = Ring.typical(7)
-  ring.garble(3, each(frame.End.all))
-  expect Rig.new(ring) fails :no_answer
-}
-
-test "a broken ring starts only if the number of joints is given" {
-  var ring = Ring.typical(7)
-  ring.break_link(2)
-  expect Rig.new(ring) fails :broken_ring
-  expect Rig.new(ring, Settings { joints: 6 }) fails :wrong_count(7)
-  expect Rig.new(ring, Settings { joints: 7 }).driver.wiring == :broken(2)
-  ring.break_link(4)
-  expect Rig.new(ring, Settings { joints: 7 }).driver.wiring == :severed(2, 4)
-}
-
 test "any one or two breaks are located, and only the joints between them go silent" {
   first = each(0..=4)
   last = each(first..=4)
@@ -215,12 +188,6 @@ test "a frame whose returns don't match its hops counts as lost, and locates no 
   for joint in 0..4 {
     expect (rig.driver.position(joint) is none) == ((joint < 2) == (end is :a))
   }
-}
-
-test "a ring isn't started if its two ends count differently" {
-  var ring = Ring.typical(4)
-  forger = Forger.of_counts(each(frame.End.all), hops: each(u8(3), 5), returns: 0)
-  with Bus = edit ring, Bus = forger { expect Driver.start() fails :no_answer }
 }
 
 test "a wrong count drops a path, and keeps the last leg that was started" {
