@@ -300,98 +300,6 @@ test "a leg is released up to seven periods ahead, and after that the path has r
   }
 }
 
-test "a path goes on with the same timing through a change of limits" {
-  var rig = rig_on(three_legs)
-  rig.run_to(10.5)
-  rig.driver.set_limits(2, Limits { low: -1000, high: 1000, top_speed: 100_000 })
-  expect rig.driver.state() is :following
-  rig.run_to(40.0)
-  rig.expect_near([2000, 0, 300])
-  rig.run_to(70.0)
-  rig.expect_near([1000, 2000, 300])
-  rig.run_to(80.0)
-  expect rig.positions() == [0, 0, 0]
-  rig.run_through(81)
-  expect rig.driver.has_arrived()
-  rig.expect_started(3, at: 60)
-  expect rig.driver.move_to([0, 0, 1001]) fails :out_of_range(2)
-}
-
-test "a change can't rule out a leg until it's over, and the path goes on" {
-  // Each has a joint, limits that only just fit, and ones that rule out the leg that ends then.
-  (joint, enough, too_tight, end) = each(
-    (1, Limits { low: -4000 }, Limits { low: -3999 }, 20),
-    (1, Limits { high: 4000 }, Limits { high: 3999 }, 60),
-    (0, Limits { low: 0 }, Limits { low: 1 }, 80),
-    (2, Limits { top_speed: 30_000 }, Limits { top_speed: 29_999 }, 80),
-  )
-
-  for cycle in -9..=80 {
-    var rig = rig_on(three_legs)
-    rig.run_through(cycle)
-    rig.driver.set_limits(joint, enough)
-    if cycle < end {
-      expect rig.driver.set_limits(joint, too_tight) fails :conflicts_with_command
-      expect rig.driver.limits(joint) == enough
-    } else {
-      rig.driver.set_limits(joint, too_tight)
-      expect rig.driver.limits(joint) == too_tight
-    }
-
-    rig.run_through(81)
-    expect rig.driver.has_arrived() and rig.positions() == [0, 0, 0]
-    rig.expect_started(3, at: 60)
-  }
-}
-
-test "a hold makes way for limits that the path would break" {
-  var rig = rig_on(three_legs)
-  rig.run_to(10.5)
-  slow = Limits { top_speed: 1000 }
-  expect rig.driver.set_limits(1, slow) fails :conflicts_with_command
-  rig.driver.hold()
-  rig.driver.set_limits(1, slow)
-  rig.run(2)
-  rig.driver.resume()
-  expect rig.driver.follow(three_legs) fails :bad_waypoint(0, :too_fast(1))
-}
-
-test "a change can't rule out the last leg while it runs, by its target or by its speed" {
-  var rig = rig_on([Waypoint { targets: [100_000, 0, 0], periods: 10_000 }])
-  rig.run_to(50.0)
-  expect rig.driver.set_limits(0, Limits { low: -1000, high: 1000 }) fails :conflicts_with_command
-  expect rig.driver.limits(0) == Limits {}
-
-  enough = Limits { low: 0, high: 100_000, top_speed: 10_000 }
-  expect rig.driver.set_limits(0, Limits {
-    ..enough,
-    top_speed: 9999,
-  }) fails :conflicts_with_command
-
-  rig.driver.set_limits(0, enough)
-  rig.run_through(10_001)
-  expect rig.driver.has_arrived() and rig.positions() == [100_000, 0, 0]
-}
-
-test "a joint that's on its way back in may be given a range that it's still outside" {
-  var rig = rig_on([
-    Waypoint { targets: [2000, 0, 0], periods: 20 },
-    Waypoint { targets: [0, 0, 0], periods: 20 },
-  ])
-
-  narrow = Limits { low: -1000, high: 1000 }
-  for time in [10.0, 19.0] {
-    rig.run_to(time)
-    expect rig.driver.set_limits(0, narrow) fails :conflicts_with_command
-  }
-
-  rig.run_to(25.0)
-  rig.expect_near([1500, 0, 0])
-  rig.driver.set_limits(0, narrow)
-  rig.run_through(41)
-  expect rig.driver.has_arrived() and rig.positions() == [0, 0, 0]
-}
-
 test "a path begins at the last one's final waypoint, even for a joint that didn't get there" {
   var rig = Rig.ready_on(Ring.typical(3), cycles: 20)
   rig.ring.jam_motor(2)

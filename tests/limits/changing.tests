@@ -1,54 +1,9 @@
-import ./jointring { Settings, Waypoint }
-import ./tests/support/paths { limited_rig, to, verdict }
-import ./tests/support/rig { Rig }
-import ./simulation { Ring }
+// Rule 9: a joint's limits can be changed at any time, unless that rules out work that isn't over.
+// Times are in periods after the first command's start.
 
-test "a plain move is refused out of range, and the refusal changes nothing" {
-  limits: List<Limits> = [Limits {}, Limits { low: 5 }, Limits { low: -1000, high: 1000 }]
-  var rig = Rig.ready(3, settings: Settings { limits })
-  sign = each(i32(-1), 1)
-  expect rig.driver.move_to([0, 5, sign * 1001]) fails :out_of_range(2)
-  expect rig.driver.move_to([0, 4, sign * 1001]) fails :out_of_range(1)
-  rig.run(12)
-  expect rig.driver.state() is :ready and rig.starts() == [0, 0, 0]
-
-  expect rig.driver.move_to([0, 5, sign * 1000]) == 1
-  rig.run(12)
-  expect rig.positions() == [0, 5, sign * 1000]
-}
-
-test "by default a joint may be sent anywhere" {
-  var rig = Rig.ready(2)
-  expect rig.driver.move_to([i32.min_value(), i32.max_value()]) == 1
-}
-
-test "a path is refused for its first bad waypoint, and that one's lowest joint" {
-  expect verdict([to([0, 2000, 1000])]) is none
-  expect verdict([to([0, -2001, 0])]) == :bad_waypoint(0, :too_fast(1))
-  expect verdict([to([0, 0, 500]), to([0, 0, 1001]), to([0, 9000, 0])])
-    == :bad_waypoint(1, :out_of_range(2))
-  expect verdict([to([0, 2001, -1001])]) == :bad_waypoint(0, :too_fast(1))
-  expect verdict([to([0, 0, 900_000])]) == :bad_waypoint(0, :out_of_range(2))
-}
-
-test "a leg's speed goes by the waypoint before it, and by default is a million counts a second" {
-  expect verdict([to([0, 2000, 0]), to([0, 6000, 0], 40)]) is none
-  expect verdict([to([0, 2000, 0]), to([0, -1, 0])]) == :bad_waypoint(1, :too_fast(1))
-  expect verdict([to([20_000, 0, 0]), to([-1, 0, 0])]) == :bad_waypoint(1, :too_fast(0))
-}
-
-test "the first leg's speed goes by where a move or a hold left the joint" {
-  var rig = limited_rig()
-  _ = rig.driver.move_to([0, 5000, 0])
-  rig.run_through(2)
-  if each(false, true) { rig.driver.hold() }
-  rig.run(5)
-  rig.driver.resume()
-  stands = rig.positions()[1]
-  expect stands >= 3000
-  expect rig.driver.follow([to([0, stands - 2001, 0])]) fails :bad_waypoint(0, :too_fast(1))
-  expect rig.driver.follow([to([0, stands + 2000, 0])]) == 2
-}
+import ../../jointring { Limits, Refusal, Settings, Waypoint }
+import ../support/paths { rig_on, three_legs, to }
+import ../support/rig { Rig }
 
 fn Rig.limits(self) -> List<Limits> {
   List.filled_by(@driver.joint_count, joint => @driver.limits(joint))
@@ -267,16 +222,96 @@ test "a plain move is over once a path has started, or a hold has come between" 
   rig.driver.set_limits(0, tight_range)
 }
 
-expect "{jointring.Refusal.conflicts_with_command}".contains("has started and isn't over")
+expect "{Refusal.conflicts_with_command}".contains("has started and isn't over")
 
-test "a joint whose top speed is 0 can stand still on a path, and can make a plain move" {
-  var rig = Rig.ready_on(Ring.typical(3), cycles: 20)
-  rig.driver.set_limits(1, Limits { top_speed: 0 })
-  expect rig.driver.follow([to([2000, 1, 0])]) fails :bad_waypoint(0, :too_fast(1))
-  _ = rig.driver.follow([to([2000, 0, 0])])
-  rig.run(40)
-  expect rig.driver.has_arrived() and rig.positions() == [2000, 0, 0]
-  _ = rig.driver.move_to([2000, 500, 0])
-  rig.run(12)
-  expect rig.driver.has_arrived() and rig.positions() == [2000, 500, 0]
+test "a path goes on with the same timing through a change of limits" {
+  var rig = rig_on(three_legs)
+  rig.run_to(10.5)
+  rig.driver.set_limits(2, Limits { low: -1000, high: 1000, top_speed: 100_000 })
+  expect rig.driver.state() is :following
+  rig.run_to(40.0)
+  rig.expect_near([2000, 0, 300])
+  rig.run_to(70.0)
+  rig.expect_near([1000, 2000, 300])
+  rig.run_to(80.0)
+  expect rig.positions() == [0, 0, 0]
+  rig.run_through(81)
+  expect rig.driver.has_arrived()
+  rig.expect_started(3, at: 60)
+  expect rig.driver.move_to([0, 0, 1001]) fails :out_of_range(2)
+}
+
+test "a change can't rule out a leg until it's over, and the path goes on" {
+  // Each has a joint, limits that only just fit, and ones that rule out the leg that ends then.
+  (joint, enough, too_tight, end) = each(
+    (1, Limits { low: -4000 }, Limits { low: -3999 }, 20),
+    (1, Limits { high: 4000 }, Limits { high: 3999 }, 60),
+    (0, Limits { low: 0 }, Limits { low: 1 }, 80),
+    (2, Limits { top_speed: 30_000 }, Limits { top_speed: 29_999 }, 80),
+  )
+
+  for cycle in -9..=80 {
+    var rig = rig_on(three_legs)
+    rig.run_through(cycle)
+    rig.driver.set_limits(joint, enough)
+    if cycle < end {
+      expect rig.driver.set_limits(joint, too_tight) fails :conflicts_with_command
+      expect rig.driver.limits(joint) == enough
+    } else {
+      rig.driver.set_limits(joint, too_tight)
+      expect rig.driver.limits(joint) == too_tight
+    }
+
+    rig.run_through(81)
+    expect rig.driver.has_arrived() and rig.positions() == [0, 0, 0]
+    rig.expect_started(3, at: 60)
+  }
+}
+
+test "a hold makes way for limits that the path would break" {
+  var rig = rig_on(three_legs)
+  rig.run_to(10.5)
+  slow = Limits { top_speed: 1000 }
+  expect rig.driver.set_limits(1, slow) fails :conflicts_with_command
+  rig.driver.hold()
+  rig.driver.set_limits(1, slow)
+  rig.run(2)
+  rig.driver.resume()
+  expect rig.driver.follow(three_legs) fails :bad_waypoint(0, :too_fast(1))
+}
+
+test "a change can't rule out the last leg while it runs, by its target or by its speed" {
+  var rig = rig_on([Waypoint { targets: [100_000, 0, 0], periods: 10_000 }])
+  rig.run_to(50.0)
+  expect rig.driver.set_limits(0, Limits { low: -1000, high: 1000 }) fails :conflicts_with_command
+  expect rig.driver.limits(0) == Limits {}
+
+  enough = Limits { low: 0, high: 100_000, top_speed: 10_000 }
+  expect rig.driver.set_limits(0, Limits {
+    ..enough,
+    top_speed: 9999,
+  }) fails :conflicts_with_command
+
+  rig.driver.set_limits(0, enough)
+  rig.run_through(10_001)
+  expect rig.driver.has_arrived() and rig.positions() == [100_000, 0, 0]
+}
+
+test "a joint that's on its way back in may be given a range that it's still outside" {
+  var rig = rig_on([
+    Waypoint { targets: [2000, 0, 0], periods: 20 },
+    Waypoint { targets: [0, 0, 0], periods: 20 },
+  ])
+
+  narrow = Limits { low: -1000, high: 1000 }
+  for time in [10.0, 19.0] {
+    rig.run_to(time)
+    expect rig.driver.set_limits(0, narrow) fails :conflicts_with_command
+  }
+
+  rig.run_to(25.0)
+  rig.expect_near([1500, 0, 0])
+  rig.driver.set_limits(0, narrow)
+  rig.run_through(41)
+  expect rig.driver.has_arrived() and rig.positions() == [0, 0, 0]
 }
