@@ -17,14 +17,6 @@ pub fn random_path(origin: [i32], edit rng: random.Rng) -> List<Waypoint> {
   waypoints
 }
 
-pub fn random_limits(around: i32, edit rng: random.Rng) -> Limits {
-  Limits {
-    low: around - i32(rng.below(50_000)),
-    high: around + i32(rng.below(50_000)),
-    top_speed: u64(rng.below(1_500_000)),
-  }
-}
-
 // Judges a run by what the simulated joints really did. They start a command together, once and
 // with their own targets, and only if all of them had confirmed it. A pair is a joint and a command
 // number.
