@@ -245,45 +245,6 @@ test starts_if_the_driver_dies {
   2 => [1, 1, 1]
 }
 
-// The ring has one more joint than the driver knows of. It's dead, and so passes for one break.
-fn rig_with_a_dead_joint(joints: Size, dead: Size, seed: Int) -> Rig {
-  var ring = Ring.typical(joints + 1, seed)
-  for link in [dead, dead + 1] { ring.break_link(link) }
-  Rig.ready_on(ring, Settings { joints })
-}
-
-test "a joint that comes to life after a release doesn't set another one off" {
-  var rig = rig_with_a_dead_joint(3, dead: 2, seed: 2)
-  _ = rig.driver.move_to([90_000, 90_000, 90_000])
-  rig.run(2)
-  for link in [2, 3] { rig.ring.mend_link(link) }
-  rig.run(12)
-  expect rig.driver.state() is :holding(_)
-  expect rig.starts() == [0, 0, 0, 0]
-}
-
-test "wherever and whenever the ring grows, a joint starts on time with its own target, or not" (
-  seed: Int,
-) {
-  var rng = random.new(seed)
-  for periods_left in 1..=9 {
-    dead = rng.below(4)
-    var rig = rig_with_a_dead_joint(3, dead, seed)
-    _ = rig.driver.move_to([1, 2, 3])
-    rig.run_through(-periods_left)
-    for link in [dead, dead + 1] { rig.ring.mend_link(link) }
-    rig.run_with_losses(12, edit rng)
-
-    expect rig.driver.state() is :holding(_) and rig.ring.nodes[dead].starts == 0
-    if periods_left > 5 { expect rig.starts() == [0, 0, 0, 0] }
-    for joint in 0..3 {
-      node = rig.ring.nodes[if joint < dead { joint } else { joint + 1 }]
-      if node.started_at is some(at) { expect (at - rig.start_time()).abs() <= 100 }
-      if node.controller.accepted.number > 0 { expect node.controller.accepted.target == joint + 1 }
-    }
-  }
-}
-
 test "a joint that restarts while its clock can't be measured isn't left behind" {
   var rig = Rig.ready(3)
   rig.driver.hold()

@@ -85,6 +85,10 @@ pub fn Rig.starts(self) -> List<Size> { @ring.nodes.map(node => node.starts) }
 
 pub fn Rig.phases(self) -> List<Phase> { @ring.nodes.map(node => node.controller.phase) }
 
+pub fn Rig.expect_no_positions(self) {
+  for joint in 0..@driver.joint_count { expect @driver.position(joint) is none }
+}
+
 pub fn Rig.expect_near(self, positions: [Int]) {
   for joint, position in @positions() { expect (position - positions[joint]).abs() <= 3 }
 }
