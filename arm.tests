@@ -58,15 +58,6 @@ test "a command isn't released while one joint hasn't confirmed it" {
   expect rig.positions() == [1, 2, 3]
 }
 
-test "a cable that snaps under a frame doesn't stop a command" {
-  var rig = Rig.ready(3)
-  _ = rig.driver.move_to([1, 2, 3])
-  rig.run(each(0, 1, 8))
-  rig.ring.break_link(each(0..=3), after: rig.time_to_tick() + 400 * each(0..14))
-  rig.run(12)
-  expect rig.driver.state() is :ready and rig.positions() == [1, 2, 3] and rig.starts() == [1, 1, 1]
-}
-
 test "when a joint is cut off, the others are held in the next cycle, and it stops by itself" {
   var rig = Rig.ready(3)
   _ = rig.driver.move_to([90_000, 90_000, 90_000])

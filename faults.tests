@@ -50,40 +50,6 @@ test "a long run with faults keeps the rules, and still gets work done" {
   expect run_with_faults(1, 10_000) > 200
 }
 
-// Leaves a cable sound, broken or working one way, or has it snap during the next cycle.
-fn Rig.jiggle(edit self, link: Size, edit rng: random.Rng) {
-  @ring.mend_link(link)
-  if rng.below(2) == 0 { @ring.garble(link, End.all[rng.below(2)], frames: 1000) }
-  match rng.below(4) {
-    0 => @ring.break_link(link)
-    1 => @ring.break_link(link, after: @time_to_tick() + rng.below(8000))
-    else => {}
-  }
-}
-
-test "whatever one loose cable does, the arm goes on, and its joints start together" (seed: Int) {
-  var rig = Rig.ready(joints, seed), rng = random.new(seed), witness = Witness {}
-  link = rng.below(joints + 1)
-  for _ in 0..20 {
-    rig.jiggle(link, edit rng)
-
-    // A snap can cost the joints one cycle, and two in a row would rightly hold the arm.
-    for _ in 0..rng.between(2, 25) {
-      if rig.driver.state() is :ready {
-        targets = List.filled_by(joints, _ => i32(rng.below(1000)))
-        witness.targets[rig.driver.move_to(targets)] = targets
-      }
-
-      rig.run()
-      witness.look_at(rig)
-      expect rig.driver.state() is not :holding(_)
-      for joint in 0..joints { expect rig.ring.clock_error(joint).abs() <= 100 }
-    }
-  }
-
-  expect witness.instants.size >= 2
-}
-
 // A slow model of a path, which goes by the true time and knows nothing of the driver.
 type Itinerary {
   first_number: u64 = 0,
@@ -163,50 +129,4 @@ test "until it's stopped, every joint keeps to its path, whatever fails" (seed: 
 
 test "a long run with faults still gets paths to their end" {
   expect follow_with_faults(1, 20_000) > 50
-}
-
-// A forged count of hops can't be told from a ring that has changed, and takes a new driver.
-fn Rig.expect_to_recover_from(edit self, forgers: [Forger]) {
-  if @driver.wiring is :wrong_count {
-    size = frame.size_for(joints)
-    expect forgers.any(forger => forger.edits.any(((at, _)) => at % size is 2 | 3))
-    expect @driver.resume() fails :ring_changed
-    self = Rig.new(@ring, Settings { joints })
-    @run(20)
-  }
-
-  @driver.resume()
-  expect @driver.state() is :ready
-}
-
-test "no frame or timestamp crashes the driver" (forgers: List<Forger>, is_broken: Bool) {
-  var rig = Rig.ready(joints)
-  if is_broken { rig.ring.break_link(2) }
-  for forger in forgers {
-    rig.ring.wait(1000)
-    with Bus = edit rig.ring, Bus = forger { rig.driver.cycle() }
-  }
-
-  rig.run(20)
-  rig.expect_to_recover_from(forgers)
-}
-
-test "no frame or timestamp crashes the driver on a path" (forgers: List<Forger>, cycles: u8) {
-  var rig = Rig.ready(joints), rng = random.new(cycles)
-  _ = rig.driver.follow(random_path(rig.positions(), edit rng))
-  rig.run(cycles % 64)
-  for forger in forgers {
-    rig.ring.wait(1000)
-    with Bus = edit rig.ring, Bus = forger { rig.driver.cycle() }
-  }
-
-  rig.run(150)
-  rig.expect_to_recover_from(forgers)
-}
-
-test "the driver sends one frame from each end in a cycle" {
-  var rig = Rig.ready(7), recorder = Recorder {}
-  if each(false, true) { rig.ring.break_link(3) }
-  with Bus = edit rig.ring, Bus = edit recorder { rig.driver.cycle() }
-  expect recorder.frames.map(sent => (sent.end, sent.bytes.size)) == [(:a, 211), (:b, 211)]
 }

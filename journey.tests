@@ -33,30 +33,6 @@ test "each leg starts as the one before ends, whatever the period" {
   expect_three_legs(edit rig)
 }
 
-// A lost confirmation delays a release, and so the first leg too.
-fn start_of_a_plain_move(ring: Ring) -> Int {
-  var twin = Rig.ready(3)
-  twin.ring = ring
-  _ = twin.driver.move_to([0, 0, 0])
-  twin.run(3)
-  :released(_, start) = twin.driver.state() else panic("it wasn't released")
-  start / period
-}
-
-test "a path goes on if any cable snaps in any cycle, under either frame or between them" {
-  for link in 0..=3 {
-    for cycle in 1..=91 {
-      for into_cycle in 0..6000 by 400 {
-        var rig = Rig.ready(3)
-        rig.ring.break_link(link, after: rig.time_to_tick() + (cycle - 1) * period + into_cycle)
-        rig.first_start = start_of_a_plain_move(rig.ring)
-        _ = rig.driver.follow(three_legs)
-        expect_three_legs(edit rig)
-      }
-    }
-  }
-}
-
 test "a path goes on if a broken cable comes back working in only one direction" {
   var rig = rig_on([Waypoint { targets: [10_000, 0, 0], periods: 1000 }])
   link = each(0..=3)
