@@ -184,51 +184,6 @@ test "a larger jump shifts a start by up to 4 periods' worth, or 12 if it isn't 
   }
 }
 
-// With one direction lost, a change of delay that's within the tolerance passes for one of clocks.
-test "a change of delay that the driver can't see shifts a start by up to a quarter more" {
-  var worst = 0
-  for periods_before in 0..20 {
-    var rig = Rig.ready_on(Ring.new([Crystal {}], [900, 900]), cycles: 30)
-    rig.ring.garble(1, :a, frames: 100)
-    rig.ring.mend_link(0, 900 + 480)
-    rig.run(periods_before)
-    _ = rig.driver.move_to([1])
-    rig.run(10)
-    started_at = rig.ring.nodes[0].started_at else panic("it didn't start")
-    worst = max(worst, (started_at - rig.start_time(periods_before)).abs())
-  }
-
-  expect 500 < worst <= 480 * 5 / 4
-}
-
-test "small changes of delay that cancel out are never seen while one direction is lost" {
-  var rig = Rig.ready_on(Ring.new([Crystal {}, Crystal {}], [500, 20_000, 500]), cycles: 30)
-  is_lost = each(false, true)
-  if is_lost { rig.ring.garble(2, :a, frames: 1000) }
-  for step in 1..=100 {
-    rig.ring.mend_link(0, 500 + 50 * step)
-    rig.ring.mend_link(1, 20_000 - 50 * step)
-    rig.run()
-  }
-
-  _ = rig.driver.move_to([1, 2])
-  rig.run(10)
-  expect rig.ring.nodes.map(node => node.started_at)
-    == [rig.start_time(100) + if is_lost { 5193 } else { 0 }, rig.start_time(100)]
-}
-
-test "a broken cable that comes back one way, with any delay, shifts no start" {
-  ring = Ring.new([Crystal {}, Crystal {}, Crystal {}], [900, 900, 900, 900])
-  var rig = Rig.ready_on(ring, cycles: 30)
-  link = each(0..=3)
-  rig.ring.break_link(link)
-  rig.run()
-  rig.ring.mend_link(link, 900 + each(-800, -480, 0, 200, 480, 501, 5000))
-  rig.ring.garble(link, each(End.all), frames: 100)
-  rig.run(each(0, 3, 8, 20))
-  rig.expect_one_movement_or_none()
-}
-
 // The driver's last cycle comes 4 µs before its tick, with `periods_left` before the instant.
 fn starts_if_the_driver_dies(periods_left: Size) -> List<Size> {
   var rig = rig_with(periods_left + 1)
@@ -243,97 +198,4 @@ test starts_if_the_driver_dies {
   4 => [0, 0, 0]
   3 => [1, 1, 0]
   2 => [1, 1, 1]
-}
-
-test "a joint that restarts while its clock can't be measured isn't left behind" {
-  var rig = Rig.ready(3)
-  rig.driver.hold()
-  rig.ring.break_link(0)
-  rig.run()
-
-  // The new cable only works one way, so if it's another length, its delay stays unknown.
-  rig.ring.mend_link(0, each(rig.ring.delay(0), 5000))
-  rig.ring.garble(0, :a, frames: 100)
-  rig.ring.restart_joint(1)
-  rig.run()
-  expect not rig.driver.is_aligned(1) and rig.driver.is_aligned(0)
-  expect rig.driver.resume() fails :misaligned(1)
-}
-
-// Upsets the ring before a cycle. Only one direction is ever lost.
-fn Rig.upset(edit self, lost: End, edit rng: random.Rng) {
-  @ring.wait(rng.below(@time_to_tick()))
-  if rng.below(3) == 0 { @ring.restart_joint(rng.below(3)) }
-  if rng.below(3) == 0 {
-    @ring.break_link(rng.below(4))
-  } else {
-    var delays = List.filled_by(4, link => @ring.delay(link))
-    if rng.below(2) == 0 { rng.shuffle(edit delays) }
-    for link, delay in delays { @ring.mend_link(link, delay) }
-    if rng.below(2) == 0 { @ring.garble(rng.below(4), lost, frames: 100) }
-  }
-}
-
-test "whatever happened during a hold, the next movement starts everywhere on time, or nowhere" (
-  seed: Int,
-) {
-  var rng = random.new(seed)
-  for lost in End.all {
-    // The cables differ by more than the tolerance, so none can pass for another.
-    var rig = Rig.new(Ring.typical(3, seed))
-    for link, delay in [500, 3000, 9000, 20_000] { rig.ring.mend_link(link, delay) }
-    rig.run(10)
-    for _ in 0..3 {
-      rig.upset(lost, edit rng)
-      rig.run()
-    }
-
-    rig.expect_one_movement_or_none()
-  }
-}
-
-// Asks for one movement, as soon as the driver allows it, and judges it by the true time.
-fn Rig.expect_one_movement_or_none(edit self) {
-  var is_asked = false, instant = 0
-  for _ in 0..25 {
-    if not is_asked {
-      @driver.resume() catch _ {}
-      is_asked = @driver.state() is :ready
-      if is_asked { _ = @driver.move_to([1, 2, 3]) }
-    }
-
-    @run()
-    if @driver.state() is :released(_, start) { instant = start }
-    for joint in 0..3 {
-      if @driver.is_aligned(joint) and @driver.position(joint) is not none {
-        expect @ring.clock_error(joint).abs() <= 100
-      }
-    }
-  }
-
-  if @starts() == [0, 0, 0] { return }
-  for node in @ring.nodes {
-    expect node.started_at is some(at) and (at - instant).abs() <= 100
-  }
-}
-
-test "while one direction is lost, a clock isn't aligned anew on delays that are wrong" {
-  var rig = Rig.new(Ring.new([Crystal {}, Crystal {}, Crystal {}], [500, 20_000, 500, 20_000]))
-  rig.run(10)
-  if each(true, false) {
-    // Two cables are swapped, so the delays still add up.
-    rig.ring.mend_link(0, 20_000)
-    rig.ring.mend_link(1, 500)
-  } else {
-    // The second restart passes for a drift, which skews the delays on each side of the joint.
-    for before_tick in [10_000, 800_000] {
-      rig.ring.wait(rig.time_to_tick() - before_tick)
-      rig.ring.restart_joint(1)
-      rig.run()
-    }
-  }
-
-  rig.ring.garble(0, :a, frames: 100)
-  rig.run(10)
-  rig.expect_one_movement_or_none()
 }

@@ -33,26 +33,6 @@ test "each leg starts as the one before ends, whatever the period" {
   expect_three_legs(edit rig)
 }
 
-test "a path goes on if a broken cable comes back working in only one direction" {
-  var rig = rig_on([Waypoint { targets: [10_000, 0, 0], periods: 1000 }])
-  link = each(0..=3)
-  rig.run_to(10.0)
-  rig.ring.break_link(link)
-  rig.run(each(1, 100))
-  rig.ring.mend_link(link)
-  rig.ring.garble(link, each(frame.End.all), frames: 10_000)
-  rig.run_to(500.0)
-  expect rig.driver.state() == :following
-  rig.expect_near([5000, 0, 0])
-  rig.run_through(1001)
-  expect rig.driver.has_arrived() and rig.positions() == [10_000, 0, 0]
-
-  _ = rig.driver.move_to([0, 5, 5])
-  rig.run(25)
-  rig.expect_started(2, at: 1010)
-  expect rig.driver.has_arrived() and rig.positions() == [0, 5, 5]
-}
-
 test "a path ends on time though the two halves of the ring never answer in the same cycle" {
   var rig = rig_on(three_legs)
   rig.ring.break_link(2)

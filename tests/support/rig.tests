@@ -89,6 +89,10 @@ pub fn Rig.expect_no_positions(self) {
   for joint in 0..@driver.joint_count { expect @driver.position(joint) is none }
 }
 
+pub fn Rig.delays(self) -> List<u32?> {
+  List.filled_by(@driver.joint_count + 1, link => @driver.link_delay_ns(link))
+}
+
 pub fn Rig.expect_near(self, positions: [Int]) {
   for joint, position in @positions() { expect (position - positions[joint]).abs() <= 3 }
 }
@@ -129,5 +133,14 @@ pub fn Rig.run_with_losses(edit self, cycles: Size, edit rng: random.Rng) {
     }
 
     @run()
+  }
+}
+
+// Judges by the simulation's true time, and not only by the driver's own measure.
+pub fn Rig.expect_aligned(self, within: Int) {
+  for joint in 0..@driver.joint_count {
+    expect @driver.is_aligned(joint)
+    expect @ring.clock_error(joint).abs() <= within
+    expect @driver.clock_error_ns(joint) is some(error) and error.abs() <= within
   }
 }

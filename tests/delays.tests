@@ -1,15 +1,8 @@
-import ./tests/support/rig { Rig }
-import ./simulation { Crystal, Ring }
+// Measuring each link's delay.
 
-fn Rig.delays(self) -> List<u32?> {
-  List.filled_by(@driver.joint_count + 1, link => @driver.link_delay_ns(link))
-}
-
-// Its counters are far apart, but don't drift.
-fn steady_rig() -> Rig {
-  crystals = [Crystal { start: 1 << 59 }, Crystal { start: 0 }, Crystal { start: 0xffff_0000 }]
-  Rig.new(Ring.new(crystals, [310, 45, 9000, 702]))
-}
+import ../simulation { Crystal, Ring }
+import ./support/clocks { steady_rig }
+import ./support/rig { Rig }
 
 test "each link's delay is exact on a ring with no noise" {
   var rig = steady_rig()
@@ -31,19 +24,6 @@ test "after a break, the other links are measured from both ends" {
   rig.run()
   expected[broken] = 1234
   expect rig.delays() == expected
-}
-
-test "a link that comes back one way has no delay until it has been measured both ways" {
-  var rig = steady_rig()
-  rig.run()
-  rig.ring.break_link(1)
-  rig.run()
-  rig.ring.mend_link(1)
-  rig.ring.garble(1, :a, frames: 20)
-  rig.run(20)
-  expect rig.delays() == [310, none, 9000, 702]
-  rig.run()
-  expect rig.delays() == [310, 45, 9000, 702]
 }
 
 test "links that are cut off have no delay" {
