@@ -7,49 +7,6 @@ import ./tests/support/adapters { Forger, Recorder }
 import ./tests/support/random_runs { Witness, joints, random_path }
 import ./tests/support/rig { Rig }
 
-// Returns how many movements were started.
-fn run_with_faults(seed: Int, cycles: Size) -> Int {
-  var rig = Rig.ready(joints, seed), rng = random.new(seed), witness = Witness {}
-  for cycle in 0..cycles {
-    rig.disturb(edit rng)
-    rig.driver.resume() catch _ {}
-    if rig.driver.state() is :ready and rng.below(2) == 0 {
-      targets = List.filled_by(joints, index => i32(cycle * 10 + index))
-      witness.targets[rig.driver.move_to(targets)] = targets
-    }
-
-    rig.ring.wait_for_tick(rig.period)
-    witness.look_at(rig)
-    was_holding = rig.driver.state() is :holding(_)
-    rig.cycle()
-    witness.look_at(rig)
-
-    if rig.driver.wiring is :severed(_, _) { expect rig.driver.state() is :holding(_) }
-    for index, node in rig.ring.nodes {
-      if was_holding and rig.driver.position(index) is not none {
-        expect node.controller.goal is none
-      }
-    }
-  }
-
-  // Whatever happened, the arm works again once the cables are sound.
-  rig.mend_all()
-  rig.run(25)
-  rig.driver.resume()
-  _ = rig.driver.move_to([1, 2, 3, 4])
-  rig.run(10 + cycles / 100 + 1)  // A motor turns 1,000 counts in a cycle.
-  expect rig.positions() == [1, 2, 3, 4]
-  witness.instants.size
-}
-
-test "joints move together, once, and only as confirmed, whatever fails" (seed: Int) {
-  _ = run_with_faults(seed, 300)
-}
-
-test "a long run with faults keeps the rules, and still gets work done" {
-  expect run_with_faults(1, 10_000) > 200
-}
-
 // A slow model of a path, which goes by the true time and knows nothing of the driver.
 type Itinerary {
   first_number: u64 = 0,

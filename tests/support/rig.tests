@@ -12,6 +12,9 @@ const settling_cycles = 10
 // later.
 pub const periods_to_start = 2 + 7
 
+// Periods to try a rule with, from short to the longest.
+pub const some_periods = [100_000, 1_000_000, 7_000_000, 1_000_000_000]
+
 pub data Rig {
   ring: Ring,
   driver: Driver,

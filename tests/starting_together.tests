@@ -1,13 +1,73 @@
-// Holds rule 4, that all joints start at the same instant, to the limits that NOTES.md gives it.
-// Each limit is tried from both sides, so a change that moves one has to change the notes too.
+// Rule 4, that all joints start at the same instant or none does, and its exceptions in NOTES.md.
+// Each exception is tried from both sides, so a change that moves one has to change the notes too.
+// The one for delays that can't be measured is in lost_direction.tests.
 
 import random
-import ./frame { End }
-import ./jointring { Bus, Settings, Waypoint }
-import ./tests/support/rig { Rig, periods_to_start }
-import ./simulation { Crystal, Ring }
+import ../frame
+import ../jointring { Settings, Waypoint }
+import ../simulation { Crystal, Ring }
+import ./support/rig { Rig, periods_to_start, some_periods }
 
 const period = 1_000_000
+
+test "all joints start at the released instant, with any one cable broken or none" {
+  var rig = Rig.ready(3)
+  if each(none, some(0), some(1), some(2), some(3)) is some(link) { rig.ring.break_link(link) }
+  expect rig.driver.move_to([100, -200, 300]) == 1
+  rig.run()
+  expect rig.driver.state() == :staging(1)
+  rig.run()
+  :released(1, start) = rig.driver.state() else panic("it wasn't released")
+  expect start == rig.start_time()
+
+  rig.run(8)
+  expect rig.driver.state() is :ready and rig.starts() == [1, 1, 1]
+  for node in rig.ring.nodes {
+    expect node.started_at is some(at) and (at - start).abs() <= 50
+  }
+
+  expect [0, 1, 2].map(joint => rig.driver.position(joint)) == [100, -200, 300]
+}
+
+test "a movement starts seven periods after its release, whatever the period" {
+  period_ns = each(some_periods)
+  var rig = Rig.ready(3, settings: Settings { period_ns })
+  _ = rig.driver.move_to([1, 2, 3])
+  rig.run(2)
+  expect rig.driver.state() == :released(1, rig.start_time())
+  rig.run(8)
+  for node in rig.ring.nodes {
+    expect node.started_at is some(at) and (at - rig.start_time()).abs() <= 50
+  }
+}
+
+test "the largest ring moves together, whole or broken" {
+  var rig = Rig.ready(frame.max_joints)
+  if each(false, true) { rig.ring.break_link(100) }
+  targets = List.filled_by(frame.max_joints, joint => i32(joint))
+  _ = rig.driver.move_to(targets)
+  rig.run(10)
+  expect rig.positions() == targets
+  for node in rig.ring.nodes {
+    expect node.starts == 1 and node.started_at is some(at) and (at - rig.start_time()).abs() <= 100
+  }
+}
+
+test "if one joint misses the release, no joint starts, even if the hold is lost too" {
+  period_ns = each(some_periods)
+  var rig = Rig.ready(3, settings: Settings { period_ns })
+  rig.ring.break_link(2)
+  _ = rig.driver.move_to([1, 2, 3])
+  rig.run()
+  rig.period = each(period_ns, period_ns * 29 / 10)
+  rig.ring.garble(3, :a, frames: 100)
+  rig.run(2)
+  expect rig.ring.nodes.map(node => node.controller.phase)[..2] == [:released, :released]
+  expect rig.driver.state() == :holding(:unreachable(2))
+  if each(false, true) { rig.ring.garble(0, :b, frames: 100) }
+  rig.run(12)
+  expect rig.starts() == [0, 0, 0]
+}
 
 // A movement is due, and the cycle that's `periods_left` before its instant has just ended. With 8
 // left it's staged, and with 7 it has been released.
