@@ -1,11 +1,9 @@
-// Runs the driver through random faults, and judges it by what the simulated joints really did.
+// Rule 8 under random faults, judged by a slow model of the path.
 
 import random
-import ./frame { End }
-import ./jointring { Bus, Limits, Settings, Trip, Waypoint }
-import ./tests/support/adapters { Forger, Recorder }
-import ./tests/support/random_runs { Witness, joints, random_path }
-import ./tests/support/rig { Rig }
+import ../jointring { Waypoint }
+import ./support/random_runs { joints, random_path }
+import ./support/rig { Rig }
 
 // A slow model of a path, which goes by the true time and knows nothing of the driver.
 type Itinerary {

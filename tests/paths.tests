@@ -1,11 +1,10 @@
-// Runs paths on the simulated ring, and judges them by the motors' true positions. Times are in
-// periods after the first leg's start.
+// Rules 8, 10 and 11: the joints keep in step along a path, each leg starts on time, and a joint
+// that strays holds the arm. Times are in periods after the first leg's start.
 
-import ./jointring { Bus, Limits, Settings, Waypoint }
-import ./tests/support/paths { expect_three_legs, one_leg, rig_on, three_legs }
-import ./tests/support/rig { Rig }
-import ./simulation { Crystal, Ring }
-import ./frame
+import ../jointring { Reason, Settings, Waypoint }
+import ../simulation { Crystal, Ring }
+import ./support/paths { expect_three_legs, one_leg, rig_on, three_legs }
+import ./support/rig { Rig }
 
 const period = 1_000_000
 
@@ -152,7 +151,7 @@ test "a joint is judged at the moment of its report, however late in the cycle t
 test "a joint that restarts or loses its clock is named for that, and not for straying" {
   var rig = rig_on(one_leg)
   rig.run_to(10.5)
-  reason = each(jointring.Reason.tripped(1), :misaligned(1))
+  reason = each(Reason.tripped(1), :misaligned(1))
   if reason is :tripped(_) { rig.ring.restart_joint(1) } else { rig.ring.set_drift(1, 500_000_000) }
   rig.ring.jam_motor(0)
   rig.run()
